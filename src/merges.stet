@@ -1,0 +1,153 @@
+// Merging one key range of some files. This is the work that a helper does, or else the owner.
+import ./runs { Entry, Key, Run, Sequence, Summary }
+import ./tables { File, in_files }
+
+// The keys from `from` up to, but not including, `to`.
+pub data KeyRange { from: Int, to: Int }
+
+pub const all_keys = KeyRange { from: 0, to: runs.key_limit }
+
+pub fn KeyRange.has(self, key: Key) -> Bool { @from <= key < @to }
+
+pub type FileSize = Size where it >= 1
+
+// All that's needed to do one part of a merge, as the owner saw it when it planned the merge.
+pub data Order {
+  inputs: List<File>,
+  range: KeyRange,
+  snapshots: List<Sequence>,
+  other_files: List<Summary>,  // The table's files that aren't inputs.
+  file_size: FileSize,         // An output file ends at the first new key after this many entries.
+}
+
+// Whether every reader who could see `older` would see `newer` as well.
+pub fn hides(newer: Entry, older: Entry, snapshots: [Sequence]) -> Bool {
+  newer.key == older.key
+    and newer.sequence >= older.sequence
+    and not snapshots.any(snapshot => older.sequence <= snapshot < newer.sequence)
+}
+
+// Whether a file might hold a value that would come back if this marker were gone.
+pub fn may_hold_older(file: Summary, marker: Entry) -> Bool {
+  file.covers(marker.key) and file.oldest < marker.sequence
+}
+
+pub spec fn in_runs(outputs: [Run], entry: Entry) -> Bool {
+  any run in outputs { run.entries.has(entry) }
+}
+
+// The result of an order. It names what it was made from and which markers it dropped, so that the
+// owner can tell whether it still fits without reading the outputs.
+pub type Piece {
+  pub readonly inputs: List<File>,
+  pub readonly range: KeyRange,
+  pub readonly snapshots: List<Sequence>,
+  pub readonly outputs: List<Run>,
+  pub readonly dropped_markers: List<Entry>,
+}
+  // Nothing is made up.
+  claim every entry: Entry {
+    if in_runs(@outputs, entry) or @dropped_markers.has(entry) {
+      in_files(@inputs, entry) and @range.has(entry.key)
+    }
+  }
+
+  // An entry is only left out if another one hides it, or if it's listed as dropped.
+  claim every entry: Entry {
+    if in_files(@inputs, entry) and @range.has(entry.key) {
+      any cover: Entry {
+        (in_runs(@outputs, cover) or @dropped_markers.has(cover))
+          and hides(cover, entry, @snapshots)
+      }
+    }
+  }
+
+  // A dropped marker leaves nothing older in the outputs.
+  claim every marker in @dropped_markers {
+    marker.is_marker() and every entry: Entry {
+      if in_runs(@outputs, entry) and entry.key == marker.key { entry.sequence > marker.sequence }
+    }
+  }
+
+// How many entries the order has to read.
+pub fn Order.size(self) -> Int { @inputs.sum(file => within(file.run, @range).size) }
+
+pub fn Order.carry_out(self) -> Piece {
+  claim result.inputs == @inputs and result.range == @range and result.snapshots == @snapshots
+  claim every marker in result.dropped_markers, file in @other_files {
+    not may_hold_older(file, marker)
+  }
+
+  visible = without_hidden(gather(@inputs, @range), @snapshots)
+  Piece {
+    inputs: @inputs,
+    range: @range,
+    snapshots: @snapshots,
+    outputs: cut_into_runs(visible.filter(entry => not @can_drop(entry)), @file_size),
+    dropped_markers: visible.filter(entry => @can_drop(entry)),
+  }
+}
+
+// A snapshot from before a marker may keep an older value in the outputs, and another file may have
+// one too. In either case the marker has to stay.
+fn Order.can_drop(self, entry: Entry) -> Bool {
+  entry.is_marker()
+    and not @snapshots.any(snapshot => snapshot < entry.sequence)
+    and not @other_files.any(file => may_hold_older(file, entry))
+}
+
+fn within(run: Run, range: KeyRange) -> [Entry] {
+  claim every entry: Entry {
+    result.has(entry) == (run.entries.has(entry) and range.has(entry.key))
+  }
+
+  rest = run.entries[run.entries.partition_point(entry => entry.key < range.from)..]
+  rest[..rest.partition_point(entry => entry.key < range.to)]
+}
+
+fn gather(inputs: [File], range: KeyRange) -> List<Entry> {
+  claim runs.in_file_order(result)
+  claim every entry: Entry {
+    result.has(entry) == (in_files(inputs, entry) and range.has(entry.key))
+  }
+
+  var entries = List<Entry>()
+  for file in inputs { entries.extend(within(file.run, range)) }
+  runs.sort_in_file_order(edit entries)
+  entries
+}
+
+fn without_hidden(entries: [Entry], snapshots: [Sequence]) -> List<Entry> {
+  proved require runs.in_file_order(entries)
+  claim every entry in result { entries.has(entry) }
+  claim every entry in entries {
+    any cover in result { hides(cover, entry, snapshots) }
+  }
+
+  claim every a in result, b in result {
+    if hides(a, b, snapshots) { a == b }
+  }
+
+  var visible = List<Entry>()
+  for entry in entries {
+    if visible.last() is some(previous) and hides(previous, entry, snapshots) { continue }
+    visible.push(entry)
+  }
+
+  visible
+}
+
+// A key's entries all go in one run, so that the runs don't overlap.
+fn cut_into_runs(entries: [Entry], file_size: FileSize) -> List<Run> {
+  claim every entry: Entry { in_runs(result, entry) == entries.has(entry) }
+
+  var outputs = List<Run>(), start = 0
+  while start < entries.size {
+    var end = min(start + file_size, entries.size)
+    while end < entries.size and entries[end].key == entries[end - 1].key { end += 1 }
+    outputs.push(Run(copy entries[start..end]))
+    start = end
+  }
+
+  outputs
+}
