@@ -69,6 +69,47 @@ pub type Piece {
     }
   }
 
+// Whether the pieces are all made from these inputs, and cover every key once, in order.
+pub fn is_whole(pieces: [Piece], inputs: [File]) -> Bool {
+  claim if result {
+    every piece in pieces { piece.inputs == inputs }
+  }
+
+  claim if result {
+    every key: Key {
+      any piece in pieces { piece.range.has(key) }
+    }
+  }
+
+  claim if result {
+    every i in 0..pieces.size {
+      every j in 0..i { pieces[j].range.to <= pieces[i].range.from }
+    }
+  }
+
+  var next_key = all_keys.from
+  for at, piece in pieces {
+    invariant every key: Key {
+      if key < next_key {
+        any done in pieces[..at] { done.range.has(key) }
+      }
+    }
+
+    invariant every i in 0..at { pieces[i].range.to <= next_key }
+    invariant every i in 0..at {
+      every j in 0..i { pieces[j].range.to <= pieces[i].range.from }
+    }
+
+    if piece.inputs != inputs or piece.range.from != next_key or piece.range.to < next_key {
+      return false
+    }
+
+    next_key = piece.range.to
+  }
+
+  next_key == all_keys.to
+}
+
 // How many entries the order has to read.
 pub fn Order.size(self) -> Int { @inputs.sum(file => within(file.run, @range).size) }
 

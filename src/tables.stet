@@ -1,4 +1,7 @@
 // An owner's table: recent writes in memory, older ones in sorted files, and the open snapshots.
+part install_proof
+
+import ./merges { Piece, in_runs }
 import ./runs { Entry, Key, Run, Sequence }
 
 // Flushes make files in level 0, and merges move their entries to deeper levels. Levels only guide
@@ -18,6 +21,7 @@ pub type Table {
   next_file_id: Int = 1,
 }
   claim @flushed <= @latest
+  claim every file in @files { file.id < @next_file_id }
   claim every entry in @memory { @flushed < entry.sequence <= @latest }
   claim every entry: Entry {
     if in_files(@files, entry) { entry.sequence <= @flushed }
@@ -120,4 +124,89 @@ pub fn Table.close_snapshot(edit self, snapshot: Sequence) {
 
   at = @snapshots.find(snapshot) else panic("the snapshot is open")
   @snapshots.remove(at)
+}
+
+// Why a finished merge can't be installed.
+pub table Misfit  | reason: Str {
+  inputs_replaced | "another merge has replaced its inputs"
+  incomplete      | "its parts don't make up the whole merge"
+  snapshot_missed | "it didn't allow for an open snapshot"
+  marker_needed   | "it dropped a deletion marker that may still be needed"
+}
+
+pub fn Table.has_all(self, inputs: [File]) -> Bool { inputs.all(input => @files.has(input)) }
+
+// Judges a merge by the table as it is now, and takes nothing on trust from when it was planned.
+pub fn Table.misfit(self, inputs: [File], pieces: [Piece]) -> Misfit? {
+  if not @has_all(inputs) { return :inputs_replaced }
+  if not merges.is_whole(pieces, inputs) { return :incomplete }
+  if not pieces.all(piece => @allows_for_snapshots(piece)) { return :snapshot_missed }
+  if pieces.any(piece => @needs_dropped_marker(piece)) { return :marker_needed }
+  none
+}
+
+// A snapshot that's newer than all of the inputs sees in them what a current reader does.
+fn Table.allows_for_snapshots(self, piece: Piece) -> Bool {
+  @snapshots.all(snapshot => {
+    piece.snapshots.has(snapshot) or piece.inputs.all(input => input.run.summary.newest <= snapshot)
+  })
+}
+
+// Memory needs no check, since it's newer than every file.
+fn Table.needs_dropped_marker(self, piece: Piece) -> Bool {
+  @files.any(file => {
+    not piece.inputs.has(file)
+      and piece.dropped_markers.any(marker => merges.may_hold_older(file.run.summary, marker))
+  })
+}
+
+pub spec fn Table.is_reader(self, as_of: Sequence) -> Bool {
+  as_of == @latest or @snapshots.has(as_of)
+}
+
+// Replaces the inputs with the outputs of all of the pieces, which go in the given level.
+pub fn Table.install(edit self, inputs: [File], pieces: [Piece], level: Size) fails Misfit {
+  // No answer changes for a current reader or an open snapshot.
+  claim @latest == old @latest and @snapshots == old @snapshots and @memory == old @memory
+  claim every key: Key, as_of: Sequence {
+    if @is_reader(as_of) { @get(key, as_of) == (old self).get(key, as_of) }
+  }
+
+  // If a marker that some reader relied on is gone, so is every older value of its key.
+  claim every key: Key, as_of: Sequence, entry: Entry {
+    if @is_reader(as_of) and (old self).find(key, as_of) is some(marker) and marker.is_marker() {
+      if @holds(entry) and entry.key == key and entry.sequence < marker.sequence { @holds(marker) }
+    }
+  }
+
+  // The inputs are replaced all at once or not at all, and only if they are all still current.
+  claim if fails { identical(self, old self) }
+  claim if succeeds {
+    every input in inputs { (old @files).has(input) and not @files.has(input) }
+  }
+
+  claim if succeeds {
+    @files.map(file => file.run)
+      == (old @files).filter(file => not inputs.has(file)).map(file => file.run)
+        + pieces.flat_map(piece => piece.outputs)
+  }
+
+  if @misfit(inputs, pieces) is some(misfit) { fail misfit }
+
+  outputs = pieces.flat_map(piece => piece.outputs)
+  added =
+    List.filled_by(outputs.size, at => File { id: @next_file_id + at, level, run: outputs[at] })
+  spec before = self
+  @files.retain(file => not inputs.has(file))
+  @files.append(added)
+  @next_file_id += added.size
+
+  proof contents_after_install(before.files, inputs, pieces, added)
+  prove is_installed(before.files, @files, inputs, pieces)
+  proof nothing_is_added(before.files, @files, inputs, pieces)
+  prove every key: Key, as_of: Sequence {
+    if @is_reader(as_of) { keeps_answer(before, self, key, as_of) }
+  } by {
+    answer_is_kept(before, self, inputs, pieces, key, as_of)
+  }
 }
