@@ -1,0 +1,95 @@
+// Choosing which files to merge, and dividing a large merge by key range. A bad choice here can
+// waste time but can't change an answer, since the table checks every merge as it's installed.
+import ./merges { KeyRange, all_keys }
+import ./tables { File }
+
+// Level 0 is merged once it has this many files, since a read has to search all of them.
+pub const level_0_merge_files = 4
+
+// A deeper level is merged once it has more entries than this, times the growth for each level.
+const level_1_entries = 2048
+const level_growth = 4
+
+const part_entries = 512
+const sample_spacing = 16
+
+pub data Plan { inputs: List<File>, output_level: Size, ranges: List<KeyRange> }
+
+pub fn entry_count(files: [File]) -> Int { files.sum(file => file.run.entries.size) }
+
+// How many entries are due to move down a level. It's 0 just when no merge is due.
+pub fn backlog(files: [File]) -> Int {
+  var total = 0
+  for level in 0..level_count(files) { total += excess(in_level(files, level), level) }
+  total
+}
+
+// Returns the shallowest merge that's due and needs none of the reserved files.
+pub fn choose(files: [File], reserved: Set<Int>) -> Plan? {
+  for level in 0..level_count(files) {
+    free = files.filter(file => file.level == level and not reserved.has(file.id))
+    if excess(free, level) == 0 { continue }
+
+    for group in groups(files, free, level) {
+      inputs = group + overlapping(files, level + 1, group)
+      if not inputs.any(file => reserved.has(file.id)) {
+        return Plan { inputs, output_level: level + 1, ranges: divide(inputs) }
+      }
+    }
+  }
+
+  none
+}
+
+// Level 0's files overlap, so they go down together. In a deeper level any one file can go, and
+// taking the one with the oldest entry gives each key range its turn.
+fn groups(files: [File], free: [File], level: Size) -> List<List<File>> {
+  if level == 0 { return [in_level(files, 0)] }
+  free.sorted_by(file => file.run.summary.oldest).map(file => [file])
+}
+
+fn level_count(files: [File]) -> Int { files.map(file => file.level + 1).max() else 0 }
+
+fn in_level(files: [File], level: Size) -> List<File> { files.filter(file => file.level == level) }
+
+fn excess(files: [File], level: Size) -> Int {
+  if level == 0 {
+    return if files.size >= level_0_merge_files { entry_count(files) } else { 0 }
+  }
+
+  max(entry_count(files) - level_1_entries * level_growth.pow(level - 1), 0)
+}
+
+// Taking all that lies between the group's lowest and highest keys keeps a level free of overlaps.
+fn overlapping(files: [File], level: Size, group: [File]) -> List<File> {
+  files.filter(file => {
+    file.level == level
+      and group.any(member => member.run.summary.first_key <= file.run.summary.last_key)
+      and group.any(member => member.run.summary.last_key >= file.run.summary.first_key)
+  })
+}
+
+// Cuts the keys into ranges that hold about the same number of the inputs' entries.
+fn divide(inputs: [File]) -> List<KeyRange> {
+  samples = inputs.flat_map(file => sample_keys(file)).sorted()
+  part_count = entry_count(inputs) / part_entries
+
+  var ranges = List<KeyRange>(), from = all_keys.from
+  for part in 1..part_count {
+    to = samples[samples.size * part / part_count]
+
+    // One key may have enough entries for several parts, but it can't be split.
+    if to > max(from, samples[0]) {
+      ranges.push(KeyRange { from, to })
+      from = to
+    }
+  }
+
+  ranges + [KeyRange { ..all_keys, from }]
+}
+
+fn sample_keys(file: File) -> List<Int> {
+  var keys = List<Int>()
+  for at in 0..file.run.entries.size by sample_spacing { keys.push(file.run.entries[at].key) }
+  keys
+}

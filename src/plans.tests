@@ -1,0 +1,67 @@
+import ./merges { Order }
+import ./samples { file, put }
+
+// A file with one entry for each key from `from` up to `to`. A higher id means newer entries.
+fn span(id: Int, level: Size, from: Int, to: Int) -> File {
+  file(id, level, List.filled_by(to - from, at => put(from + at, id * 10_000 + at)))
+}
+
+fn chosen_ids(files: [File], reserved: [Int]) -> List<Int>? {
+  (try choose(files, Set.of(reserved))).inputs.map(input => input.id)
+}
+
+fn crowded_level_0() -> List<File> {
+  level_1: List<File> = [
+    span(1, 1, 0, 10),
+    span(2, 1, 25, 30),
+    span(3, 1, 49, 60),
+    span(4, 1, 60, 70),
+  ]
+  level_1 + [span(5, 0, 10, 20), span(6, 0, 10, 20), span(7, 0, 40, 50), span(8, 0, 40, 50)]
+}
+
+test "nothing is due in an empty table, or with three files in level 0" {
+  files = crowded_level_0()[..each(0, 7)]
+  expect backlog(files) == 0 and chosen_ids(files, []) is none
+}
+
+test "level 0 goes down together, with all of level 1 that lies within its keys" {
+  expect backlog(crowded_level_0()) == 40
+  expect chosen_ids(crowded_level_0(), []) == [5, 6, 7, 8, 2, 3]
+  expect choose(crowded_level_0(), Set())?.output_level == 1
+}
+
+test "a merge waits for a reserved file that it needs" {
+  expect chosen_ids(crowded_level_0(), [each(2, 5)]) is none
+  expect chosen_ids(crowded_level_0() + [span(9, 0, 10, 20)], [5]) is none
+  expect chosen_ids(crowded_level_0(), [1, 4]) is not none
+}
+
+test "a full level sends down its oldest file that's free to go" {
+  files = [span(1, 2, 0, 100), span(4, 1, 1000, 2000), span(2, 1, 0, 1000), span(3, 1, 2000, 2100)]
+  expect backlog(files) == 52
+  expect chosen_ids(files, []) == [2, 1]
+  expect chosen_ids(files, [1]) == [3]
+
+  // What's already on its way down will make enough room.
+  expect chosen_ids(files, [3]) is none
+}
+
+fn part_sizes(inputs: [File]) -> List<Int> {
+  orders = divide(inputs).map(range => {
+    Order { inputs, range, snapshots: [], other_files: [], file_size: 1 }
+  })
+
+  expect merges.is_whole(orders.map(order => order.carry_out()), inputs)
+  orders.map(order => order.size())
+}
+
+test "a large merge is divided evenly, and a small one isn't divided" {
+  expect part_sizes([span(1, 0, 0, 1024), span(2, 0, 512, 1536)]) == [512, 512, 512, 512]
+  expect part_sizes([span(1, 0, 0, 1000)]) == [1000]
+}
+
+test "a merge of one busy key isn't divided" {
+  key = each(0, 7)
+  expect part_sizes([file(1, 0, List.filled_by(2000, at => put(key, at + 1)))]) == [2000]
+}
