@@ -1,0 +1,49 @@
+import ./merges { all_keys }
+import ./messages { Report }
+import ./samples { file, put }
+
+const ticket = Ticket { merge: 1, part: 0, attempt: 1 }
+
+// This takes 7 ticks.
+fn order() -> Order {
+  input = file(1, 0, List.filled_by(150, at => put(at, at + 1)))
+  Order { inputs: [input], range: all_keys, snapshots: [], other_files: [], file_size: 100 }
+}
+
+fn report(owner: Int, take what: Report) -> Message { :to_owner(OwnerId(owner), HelperId(3), what) }
+
+fn Helper.run(edit self, from: Tick, to: Tick) -> List<Message> {
+  var outbox = List<Message>()
+  for now in from..to {
+    @work(now, edit outbox)
+    @send_heartbeat(now, edit outbox)
+  }
+
+  outbox
+}
+
+test "an idle helper offers itself to every owner at each heartbeat" {
+  var helper = Helper(HelperId(3), 2)
+  expect helper.run(0, 5) == [report(0, :idle), report(1, :idle)]
+  expect helper.run(5, 6) == [report(0, :idle), report(1, :idle)]
+}
+
+test "a helper reports while it works, then answers and offers itself at once" {
+  var helper = Helper(HelperId(3), 2), outbox = List<Message>()
+  helper.receive(OwnerId(1), ticket, order(), edit outbox)
+
+  expect helper.run(0, 6) == [report(1, :working(ticket)), report(1, :working(ticket))]
+  expect helper.run(6, 7)
+    == [report(1, :done(ticket, order().carry_out())), report(0, :idle), report(1, :idle)]
+}
+
+test "a busy helper ignores a repeat of its order, and turns down any other" {
+  var helper = Helper(HelperId(3), 2), outbox = List<Message>()
+  retry = Ticket { ..ticket, attempt: 2 }
+  for (owner, sent) in [(1, ticket), (1, ticket), (0, ticket), (1, retry)] {
+    helper.receive(OwnerId(owner), sent, order(), edit outbox)
+  }
+
+  expect outbox == [report(0, :busy(ticket)), report(1, :busy(retry))]
+  expect helper.task?.owner == OwnerId(1)
+}
