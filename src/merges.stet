@@ -11,12 +11,12 @@ pub fn KeyRange.has(self, key: Key) -> Bool { @from <= key < @to }
 
 pub type FileSize = Size where it >= 1
 
-// All that's needed to do one part of a merge, as the owner saw it when it planned the merge.
+// All that's needed to do one part of a merge, as the owner saw it when it gave out that part.
 pub data Order {
   inputs: List<File>,
   range: KeyRange,
   snapshots: List<Sequence>,
-  other_files: List<Summary>,  // The table's files that aren't inputs.
+  other_files: List<Summary>,  // The table's other files that may share keys with the inputs.
   file_size: FileSize,         // An output file ends at the first new key after this many entries.
 }
 

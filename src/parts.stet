@@ -6,7 +6,7 @@ pub type Worker = owner | helper(HelperId)
 
 pub data Lease { worker: Worker, started: Tick, last_heard: Tick }
 
-pub type State = waiting | leased(Lease) | done(Piece)
+pub type State = waiting | leased(Lease) | done(Worker, Piece)
 
 // Attempts are numbered from 1, and only the latest can be live.
 pub type Part {
@@ -61,10 +61,11 @@ pub fn Part.give_up(edit self) {
 // Keeps the answer and returns true, if it's from the live attempt.
 pub fn Part.accept(edit self, attempt: Size, piece: Piece) -> Bool {
   claim result == (old self).is_live(attempt)
-  claim if result { @state == :done(piece) } else { identical(self, old self) }
+  claim if result { @state is :done(_, kept) and kept == piece } else { identical(self, old self) }
   claim if (old self).has_ended(attempt) { not result }
 
-  if not @is_live(attempt) { return false }
-  @state = :done(piece)
+  :leased(lease) = @state else return false
+  if attempt != @attempts { return false }
+  @state = :done(lease.worker, piece)
   true
 }

@@ -8,7 +8,7 @@ test "an answer is accepted once" {
   var part = Part(all_keys)
   attempt = part.assign(:helper(HelperId(0)), 0)
   expect part.accept(attempt, piece()) and not part.accept(attempt, piece())
-  expect part.state == :done(piece())
+  expect part.state == :done(:helper(HelperId(0)), piece())
 }
 
 test "a replaced attempt can't answer, renew or refuse, even if the same helper has the part again" {

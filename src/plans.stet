@@ -30,8 +30,9 @@ pub fn choose(files: [File], reserved: Set<Int>) -> Plan? {
     free = files.filter(file => file.level == level and not reserved.has(file.id))
     if excess(free, level) == 0 { continue }
 
+    next_level = in_level(files, level + 1)
     for group in groups(files, free, level) {
-      inputs = group + overlapping(files, level + 1, group)
+      inputs = group + overlapping(next_level, group)
       if not inputs.any(file => reserved.has(file.id)) {
         return Plan { inputs, output_level: level + 1, ranges: divide(inputs) }
       }
@@ -60,11 +61,11 @@ fn excess(files: [File], level: Size) -> Int {
   max(entry_count(files) - level_1_entries * level_growth.pow(level - 1), 0)
 }
 
-// Taking all that lies between the group's lowest and highest keys keeps a level free of overlaps.
-fn overlapping(files: [File], level: Size, group: [File]) -> List<File> {
+// Returns the files that reach in between the group's lowest and highest keys. Merging all of those
+// that a level has keeps it free of overlaps.
+pub fn overlapping(files: [File], group: [File]) -> List<File> {
   files.filter(file => {
-    file.level == level
-      and group.any(member => member.run.summary.first_key <= file.run.summary.last_key)
+    group.any(member => member.run.summary.first_key <= file.run.summary.last_key)
       and group.any(member => member.run.summary.last_key >= file.run.summary.first_key)
   })
 }

@@ -115,14 +115,13 @@ pub fn Table.open_snapshot(edit self) -> Sequence {
 
 // Several readers may have the same snapshot, and this closes it for just one of them.
 pub fn Table.close_snapshot(edit self, snapshot: Sequence) {
-  require @snapshots.has(snapshot)
   claim identical(self, Table { ..old self, snapshots: @snapshots })
   claim every other: Sequence {
     @snapshots.count_of(other)
       == (old @snapshots).count_of(other) - if other == snapshot { 1 } else { 0 }
   }
 
-  at = @snapshots.find(snapshot) else panic("the snapshot is open")
+  at = @snapshots.find(snapshot) else panic("only an open snapshot is closed")
   @snapshots.remove(at)
 }
 
@@ -164,13 +163,18 @@ pub spec fn Table.is_reader(self, as_of: Sequence) -> Bool {
   as_of == @latest or @snapshots.has(as_of)
 }
 
+pub spec fn same_answers(before: Table, after: Table) -> Bool {
+  after.latest == before.latest
+    and after.snapshots == before.snapshots
+    and every key: Key, as_of: Sequence {
+      if before.is_reader(as_of) { after.get(key, as_of) == before.get(key, as_of) }
+    }
+}
+
 // Replaces the inputs with the outputs of all of the pieces, which go in the given level.
 pub fn Table.install(edit self, inputs: [File], pieces: [Piece], level: Size) fails Misfit {
   // No answer changes for a current reader or an open snapshot.
-  claim @latest == old @latest and @snapshots == old @snapshots and @memory == old @memory
-  claim every key: Key, as_of: Sequence {
-    if @is_reader(as_of) { @get(key, as_of) == (old self).get(key, as_of) }
-  }
+  claim same_answers(old self, self) and @memory == old @memory
 
   // If a marker that some reader relied on is gone, so is every older value of its key.
   claim every key: Key, as_of: Sequence, entry: Entry {
