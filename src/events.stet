@@ -1,5 +1,5 @@
 // What nodes tell whoever is watching them.
-import ./messages { Ticket }
+import ./messages { HelperId, Ticket }
 import ./parts { Worker }
 import ./tables { Misfit }
 
@@ -16,9 +16,18 @@ pub data Installed {
   markers_dropped: Int,
 }
 
+// Why one part's answer was turned away, without the table being asked.
+pub table Unwanted | reason: Str {
+  replaced         | "the helper had been replaced"
+  repeated         | "it had already been received"
+  merge_is_over    | "the merge was already over"
+}
+
 pub type OwnerEvent =
   | planned(Planned)
   | assigned(Ticket, Worker)
+  | helper_lost(Ticket, HelperId)
+  | answer_rejected(Ticket, Worker, Unwanted)
   | installed(Installed)
   | merge_rejected(merge: Int, Misfit)
   | paused

@@ -1,9 +1,10 @@
 // The rules that an owner follows: it takes writes, plans merges, sees that their parts get done
 // and installs the results.
-import ./events { OwnerEvent, Planned }
+import ./events { OwnerEvent, Planned, Unwanted }
 import ./jobs { Job }
 import ./merges { KeyRange, Order, Piece }
-import ./messages { OwnerId, Tick, Ticket }
+import ./messages { HelperId, Message, OwnerId, Report, Tick, Ticket, heartbeat_ticks }
+import ./parts { Part, Worker }
 import ./runs { Key, Sequence }
 import ./tables { File, Table }
 import ./work { Work }
@@ -18,18 +19,29 @@ pub const level_0_pause_files = 8
 const writes_per_tick = 8
 const writes_per_tick_while_merging = 3
 
-pub data Outbox { events: List<OwnerEvent> = [] }
+// A helper is replaced after this long a silence, and its offer of help lapses sooner.
+const lease_ticks = 4 * heartbeat_ticks
+const offer_ticks = 2 * heartbeat_ticks
+
+// The owner does a part itself if no helper is idle this long after the merge was planned, or if
+// the part has lost this many helpers.
+const patience_ticks = 150
+const max_helpers_lost = 3
+
+pub data Outbox { messages: List<Message> = [], events: List<OwnerEvent> = [] }
 
 pub type Owner {
   pub readonly id: OwnerId,
   pub readonly db: Table = Table(),
   pub readonly paused_since: Tick? = none,
   pub readonly own_work: Work? = none,
+  has_helpers: Bool,
+  offers: Map<HelperId, Tick> = Map(),  // When each idle helper last said so.
   jobs: List<Job> = [],
   merges_planned: Int = 0,
 }
 
-pub fn Owner.new(id: OwnerId) -> Owner { Owner { id } }
+pub fn Owner.new(id: OwnerId, has_helpers: Bool) -> Owner { Owner { id, has_helpers } }
 
 pub fn Owner.is_settled(self) -> Bool { @jobs.is_empty() and @own_work is none }
 
@@ -53,16 +65,40 @@ pub fn Owner.open_snapshot(edit self) -> Sequence { @db.open_snapshot() }
 
 pub fn Owner.close_snapshot(edit self, snapshot: Sequence) { @db.close_snapshot(snapshot) }
 
+pub fn Owner.receive(edit self, helper: HelperId, report: Report, now: Tick, edit outbox: Outbox) {
+  claim tables.same_answers(old @db, @db)
+
+  match report {
+    :idle => @offers[helper] = now
+    :busy(ticket) => {
+      _ = @offers.swap_remove(helper)
+      if edit @part(ticket) is some(part) { part.take_back(ticket.attempt) }
+    }
+    :working(ticket) => {
+      _ = @offers.swap_remove(helper)
+      if edit @part(ticket) is some(part) { part.renew(ticket.attempt, now) }
+    }
+    :done(ticket, piece) => @take_answer(:helper(helper), ticket, piece, now, edit outbox)
+  }
+}
+
 pub fn Owner.tick(edit self, now: Tick, edit outbox: Outbox) {
   claim tables.same_answers(old @db, @db)
 
   if edit @own_work is some(work) and work.advance() is some(piece) {
     ticket = work.ticket
     @own_work = none
-    @take_answer(ticket, piece, now, edit outbox)
+    @take_answer(:owner, ticket, piece, now, edit outbox)
   }
 
+  @offers.retain((_, heard) => now - heard <= offer_ticks)
+  @replace_silent_helpers(now, edit outbox)
   @hand_out_parts(now, edit outbox)
+}
+
+// Returns none if the ticket's merge is over.
+fn Owner.part(self, ticket: Ticket) -> edit Part? {
+  (try @jobs.first_where(job => job.id == ticket.merge)).parts[ticket.part]
 }
 
 fn Owner.update_pause(edit self, now: Tick, edit outbox: Outbox) {
@@ -95,16 +131,57 @@ fn Owner.reserved_files(self) -> Set<Int> {
   Set.of(@jobs.flat_map(job => job.inputs.map(file => file.id)))
 }
 
-// The oldest merge goes first.
-fn Owner.hand_out_parts(edit self, now: Tick, edit outbox: Outbox) {
+fn Owner.replace_silent_helpers(edit self, now: Tick, edit outbox: Outbox) {
   for edit job in @jobs {
     for number, edit part in job.parts {
-      if part.state is not :waiting or @own_work is not none { continue }
-      ticket = Ticket { merge: job.id, part: number, attempt: part.assign(:owner, now) }
-      @own_work = Work(ticket, order_for(@db, job.inputs, part.range))
-      outbox.events.push(:assigned(ticket, :owner))
+      if part.state is :leased(lease)
+          and lease.worker is :helper(helper)
+          and now - lease.last_heard > lease_ticks {
+        ticket = Ticket { merge: job.id, part: number, attempt: part.attempts }
+        outbox.events.push(:helper_lost(ticket, helper))
+        part.give_up()
+      }
     }
   }
+}
+
+// The oldest merge goes first.
+fn Owner.hand_out_parts(edit self, now: Tick, edit outbox: Outbox) {
+  for at in 0..@jobs.size {
+    for number in 0..@jobs[at].parts.size {
+      if @jobs[at].parts[number].state is not :waiting { continue }
+      worker = @choose_worker(@jobs[at], @jobs[at].parts[number], now) else continue
+
+      edit job = @jobs[at]
+      ticket = Ticket {
+        merge: job.id,
+        part: number,
+        attempt: job.parts[number].assign(worker, now),
+      }
+
+      order = order_for(@db, job.inputs, job.parts[number].range)
+      outbox.events.push(:assigned(ticket, worker))
+      match worker {
+        :owner => @own_work = Work(ticket, order)
+        :helper(helper) => {
+          _ = @offers.swap_remove(helper)
+          outbox.messages.push(:to_helper(helper, @id, ticket, order))
+        }
+      }
+    }
+  }
+}
+
+// Merging takes time from customers, so the owner is the last resort. But once they're paused it
+// has nothing better to do. Of the offers, the newest is the likeliest to be still open.
+fn Owner.choose_worker(self, job: Job, part: Part, now: Tick) -> Worker? {
+  helpers_may_try = @has_helpers and part.helpers_lost < max_helpers_lost
+  if helpers_may_try and @offers.entry_list().max_by(offer => offer.value) is some(offer) {
+    return :helper(offer.key)
+  }
+
+  can_wait = helpers_may_try and @paused_since is none and now - job.planned_at < patience_ticks
+  if can_wait or @own_work is not none { none } else { :owner }
 }
 
 fn order_for(db: Table, inputs: [File], range: KeyRange) -> Order {
@@ -119,11 +196,30 @@ fn order_for(db: Table, inputs: [File], range: KeyRange) -> Order {
   }
 }
 
-fn Owner.take_answer(edit self, ticket: Ticket, piece: Piece, now: Tick, edit outbox: Outbox) {
+fn Owner.take_answer(
+  edit self,
+  worker: Worker,
+  ticket: Ticket,
+  piece: Piece,
+  now: Tick,
+  edit outbox: Outbox,
+) {
   claim tables.same_answers(old @db, @db)
+  claim if not ((old self).part(ticket) is some(part) and part.is_live(ticket.attempt)) {
+    identical(self, old self)
+  }
 
-  at = @jobs.find_where(job => job.id == ticket.merge) else return
-  if @jobs[at].parts[ticket.part].accept(ticket.attempt, piece) and @jobs[at].is_finished() {
+  at = @jobs.find_where(job => job.id == ticket.merge) else {
+    outbox.events.push(:answer_rejected(ticket, worker, :merge_is_over))
+    return
+  }
+
+  edit part = @jobs[at].parts[ticket.part]
+  if not part.accept(ticket.attempt, piece) {
+    is_repeat = part.state is :done(_, _) and ticket.attempt == part.attempts
+    why: Unwanted = if is_repeat { :repeated } else { :replaced }
+    outbox.events.push(:answer_rejected(ticket, worker, why))
+  } else if @jobs[at].is_finished() {
     @finish(@jobs.remove(at), now, edit outbox)
   }
 }

@@ -9,7 +9,7 @@ fn Owner.fill(edit self, file_count: Int, now: Tick, edit outbox: Outbox) {
 fn Owner.levels(self) -> List<Size> { @db.files.map(file => file.level) }
 
 test "an owner with no helpers merges by itself, and has less time for writes meanwhile" {
-  var owner = Owner(OwnerId(0)), outbox = Outbox {}
+  var owner = Owner(OwnerId(0), false), outbox = Outbox {}
   owner.fill(4, 0, edit outbox)
   expect owner.write_capacity() == 8
 
@@ -32,7 +32,7 @@ test "an owner with no helpers merges by itself, and has less time for writes me
 }
 
 test "writers are paused from the eighth file in level 0 until a merge makes room" {
-  var owner = Owner(OwnerId(0)), outbox = Outbox {}
+  var owner = Owner(OwnerId(0), false), outbox = Outbox {}
   owner.fill(7, 0, edit outbox)
   expect owner.paused_since is none
 
@@ -41,4 +41,113 @@ test "writers are paused from the eighth file in level 0 until a merge makes roo
 
   for now in 10..=52 { owner.tick(now, edit outbox) }
   expect owner.paused_since is none and outbox.events.has(:resumed(42))
+}
+
+// An order that the owner has sent, and a helper that holds it until the test lets it answer.
+data Sent { helper: HelperId, ticket: Ticket, order: Order }
+
+fn Owner.offer(edit self, helper: Int, now: Tick, edit outbox: Outbox) -> Sent? {
+  @receive(HelperId(helper), :idle, now, edit outbox)
+  @tick(now, edit outbox)
+  :to_helper(to, _, ticket, order) = try outbox.messages.pop() else return none
+  Sent { helper: to, ticket, order }
+}
+
+fn Owner.must_use(edit self, helper: Int, now: Tick, edit outbox: Outbox) -> Sent {
+  @offer(helper, now, edit outbox) else panic("the owner has a part for the helper")
+}
+
+fn Owner.answer(edit self, sent: Sent, now: Tick, edit outbox: Outbox) {
+  @receive(sent.helper, :done(sent.ticket, sent.order.carry_out()), now, edit outbox)
+}
+
+fn with_merge_due() -> Owner {
+  var owner = Owner(OwnerId(0), true), outbox = Outbox {}
+  owner.fill(4, 0, edit outbox)
+  owner
+}
+
+test "a divided merge is installed only when its last part is back, and newer files stay" {
+  var owner = with_merge_due(), outbox = Outbox {}
+  first = owner.must_use(1, 0, edit outbox)
+  second = owner.must_use(2, 0, edit outbox)
+  expect owner.offer(3, 0, edit outbox) is none and owner.write_capacity() == 8
+
+  owner.fill(1, 5, edit outbox)
+  owner.answer(second, 10, edit outbox)
+  expect owner.levels() == [0, 0, 0, 0, 0]
+  owner.answer(first, 11, edit outbox)
+  expect owner.levels() == [0, 1, 1] and owner.db.get(0, owner.db.latest) == 1025
+}
+
+test "a silent helper is replaced, and its late answer is rejected" {
+  var owner = with_merge_due(), outbox = Outbox {}
+  silent = owner.must_use(1, 0, edit outbox)
+  steady = owner.must_use(2, 0, edit outbox)
+  owner.receive(steady.helper, :working(steady.ticket), 15, edit outbox)
+  expect owner.offer(3, 20, edit outbox) is none
+
+  stand_in = owner.must_use(3, 21, edit outbox)
+  expect stand_in.ticket == Ticket { ..silent.ticket, attempt: 2 }
+  expect outbox.events.count(event => event is :helper_lost(_, _)) == 1
+
+  owner.answer(steady, 22, edit outbox)
+  owner.answer(silent, 23, edit outbox)
+  expect outbox.events.last() == :answer_rejected(silent.ticket, :helper(silent.helper), :replaced)
+  expect owner.levels() == [0, 0, 0, 0]
+
+  owner.answer(stand_in, 24, edit outbox)
+  expect owner.levels() == [1, 1]
+}
+
+test "a repeated answer is rejected, before and after the merge is installed" {
+  var owner = with_merge_due(), outbox = Outbox {}
+  first = owner.must_use(1, 0, edit outbox)
+  second = owner.must_use(2, 0, edit outbox)
+  for sent in [first, first] { owner.answer(sent, 1, edit outbox) }
+  expect outbox.events.last() is :answer_rejected(_, _, :repeated)
+
+  for sent in [second, second] { owner.answer(sent, 2, edit outbox) }
+  expect outbox.events.last() is :answer_rejected(_, _, :merge_is_over)
+  expect owner.levels() == [1, 1]
+}
+
+test "a part that a busy helper turns down goes to the next" {
+  var owner = with_merge_due(), outbox = Outbox {}
+  first = owner.must_use(1, 0, edit outbox)
+  owner.receive(first.helper, :busy(first.ticket), 2, edit outbox)
+  expect owner.must_use(2, 2, edit outbox).ticket == Ticket { ..first.ticket, attempt: 2 }
+}
+
+test "an old offer isn't taken up" {
+  var owner = Owner(OwnerId(0), true), outbox = Outbox {}
+  owner.receive(HelperId(1), :idle, 0, edit outbox)
+  owner.fill(4, 11, edit outbox)
+  owner.tick(11, edit outbox)
+  expect outbox.messages.is_empty()
+}
+
+test "the owner merges by itself once no helper has come for a while" {
+  var owner = with_merge_due(), outbox = Outbox {}
+  owner.tick(149, edit outbox)
+  expect owner.own_work is none
+  owner.tick(150, edit outbox)
+  expect owner.own_work is not none
+}
+
+test "the owner merges by itself at once if its writers are paused" {
+  var owner = with_merge_due(), outbox = Outbox {}
+  owner.fill(4, 1, edit outbox)
+  owner.tick(1, edit outbox)
+  expect owner.own_work is not none
+}
+
+test "the owner keeps a part that has lost three helpers" {
+  var owner = with_merge_due(), outbox = Outbox {}
+  for lost in 0..3 {
+    expect owner.must_use(lost, 21 * lost, edit outbox).ticket.part == 0
+  }
+
+  expect owner.must_use(3, 63, edit outbox).ticket.part == 1
+  expect owner.own_work?.ticket == Ticket { merge: 1, part: 0, attempt: 4 }
 }
