@@ -28,6 +28,8 @@ pub type OwnerEvent =
   | assigned(Ticket, Worker)
   | helper_lost(Ticket, HelperId)
   | answer_rejected(Ticket, Worker, Unwanted)
+  | overdue(merge: Int)
+  | abandoned(merge: Int)
   | installed(Installed)
   | merge_rejected(merge: Int, Misfit)
   | paused

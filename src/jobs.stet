@@ -6,12 +6,22 @@ import ./parts { Part }
 import ./plans { Plan }
 import ./tables { File }
 
+// A helper can hang while its heartbeats go on. It isn't replaced, since it may be about to finish,
+// but after this long its merge no longer holds up the rest of the table.
+const overdue_ticks = 120
+
+pub type Standing =
+  | reserving  // No other merge may be planned with its inputs.
+  | overdue    // Others may be, and the first to finish is the one that's installed.
+  | outdated   // Another got there first, so no more of its parts are given out.
+
 pub data Job {
   id: Int,
   inputs: List<File>,
   output_level: Size,
   planned_at: Tick,
   parts: List<Part>,
+  standing: Standing = :reserving,
 }
 
 pub fn Job.new(id: Int, take plan: Plan, now: Tick) -> Job {
@@ -25,6 +35,19 @@ pub fn Job.new(id: Int, take plan: Plan, now: Tick) -> Job {
 }
 
 pub fn Job.is_finished(self) -> Bool { @parts.all(part => part.state is :done(_, _)) }
+
+pub fn Job.has_stuck_helper(self, now: Tick) -> Bool {
+  @parts.any(part => {
+    part.state is :leased(lease)
+      and lease.worker is :helper(_)
+      and now - lease.started > overdue_ticks
+  })
+}
+
+// An outdated merge whose parts are all out is left for the table to reject when they return.
+pub fn Job.should_be_abandoned(self) -> Bool {
+  @standing is :outdated and @parts.any(part => part.state is :waiting)
+}
 
 pub fn Job.pieces(self) -> List<Piece> {
   @parts.filter_map(part => if part.state is :done(_, piece) { piece } else { none })

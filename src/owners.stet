@@ -68,6 +68,11 @@ pub fn Owner.close_snapshot(edit self, snapshot: Sequence) { @db.close_snapshot(
 pub fn Owner.receive(edit self, helper: HelperId, report: Report, now: Tick, edit outbox: Outbox) {
   claim tables.same_answers(old @db, @db)
 
+  // An answer is used only if it's from the attempt that has its part now.
+  claim if report is :done(ticket, _) and not (old self).is_waiting_for(ticket) {
+    identical(self, old self)
+  }
+
   match report {
     :idle => @offers[helper] = now
     :busy(ticket) => {
@@ -93,7 +98,13 @@ pub fn Owner.tick(edit self, now: Tick, edit outbox: Outbox) {
 
   @offers.retain((_, heard) => now - heard <= offer_ticks)
   @replace_silent_helpers(now, edit outbox)
+  @release_overdue_merges(now, edit outbox)
+  @abandon_outdated_merges(edit outbox)
   @hand_out_parts(now, edit outbox)
+}
+
+spec fn Owner.is_waiting_for(self, ticket: Ticket) -> Bool {
+  @part(ticket) is some(part) and part.is_live(ticket.attempt)
 }
 
 // Returns none if the ticket's merge is over.
@@ -128,7 +139,12 @@ fn Owner.plan_merges(edit self, now: Tick, edit outbox: Outbox) {
 }
 
 fn Owner.reserved_files(self) -> Set<Int> {
-  Set.of(@jobs.flat_map(job => job.inputs.map(file => file.id)))
+  var reserved = Set<Int>()
+  for job in @jobs {
+    if job.standing is :reserving { reserved.extend(job.inputs.map(file => file.id)) }
+  }
+
+  reserved
 }
 
 fn Owner.replace_silent_helpers(edit self, now: Tick, edit outbox: Outbox) {
@@ -142,6 +158,27 @@ fn Owner.replace_silent_helpers(edit self, now: Tick, edit outbox: Outbox) {
         part.give_up()
       }
     }
+  }
+}
+
+fn Owner.release_overdue_merges(edit self, now: Tick, edit outbox: Outbox) {
+  var released_any = false
+  for edit job in @jobs {
+    if job.standing is :reserving and job.has_stuck_helper(now) {
+      job.standing = :overdue
+      outbox.events.push(:overdue(job.id))
+      released_any = true
+    }
+  }
+
+  if released_any { @plan_merges(now, edit outbox) }
+}
+
+fn Owner.abandon_outdated_merges(edit self, edit outbox: Outbox) {
+  while @jobs.find_where(job => job.should_be_abandoned()) is some(at) {
+    id = @jobs.remove(at).id
+    if @own_work?.ticket.merge == id { @own_work = none }
+    outbox.events.push(:abandoned(id))
   }
 }
 
@@ -205,9 +242,7 @@ fn Owner.take_answer(
   edit outbox: Outbox,
 ) {
   claim tables.same_answers(old @db, @db)
-  claim if not ((old self).part(ticket) is some(part) and part.is_live(ticket.attempt)) {
-    identical(self, old self)
-  }
+  claim if not (old self).is_waiting_for(ticket) { identical(self, old self) }
 
   at = @jobs.find_where(job => job.id == ticket.merge) else {
     outbox.events.push(:answer_rejected(ticket, worker, :merge_is_over))
@@ -235,6 +270,10 @@ fn Owner.finish(edit self, job: Job, now: Tick, edit outbox: Outbox) {
   }
 
   outbox.events.push(event)
+  for edit other in @jobs {
+    if not @db.has_all(other.inputs) { other.standing = :outdated }
+  }
+
   @update_pause(now, edit outbox)
   @plan_merges(now, edit outbox)
 }

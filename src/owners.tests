@@ -151,3 +151,49 @@ test "the owner keeps a part that has lost three helpers" {
   expect owner.must_use(3, 63, edit outbox).ticket.part == 1
   expect owner.own_work?.ticket == Ticket { merge: 1, part: 0, attempt: 4 }
 }
+
+// Merge 1 has one part done and one with a helper that hangs, so merge 2 has the same inputs.
+fn race(edit outbox: Outbox) -> (Owner, Sent) {
+  var owner = with_merge_due()
+  hung = owner.must_use(1, 0, edit outbox)
+  owner.answer(owner.must_use(2, 0, edit outbox), 21, edit outbox)
+  owner.receive(hung.helper, :working(hung.ticket), 120, edit outbox)
+  expect owner.offer(3, 120, edit outbox) is none
+  (owner, hung)
+}
+
+fn Owner.finish_merge_2(edit self, edit outbox: Outbox) {
+  for _ in 0..2 { @answer(@must_use(3, 121, edit outbox), 121, edit outbox) }
+  expect outbox.events.has(:overdue(1))
+  expect outbox.events.last() is :installed(events.Installed { merge: 2, .. })
+}
+
+test "an overdue merge is rejected on return if another has replaced its inputs" {
+  var outbox = Outbox {}
+  var (owner, hung) = race(edit outbox)
+  owner.finish_merge_2(edit outbox)
+  files = copy owner.db.files
+
+  owner.answer(hung, 130, edit outbox)
+  expect outbox.events.last() == :merge_rejected(1, :inputs_replaced)
+  expect owner.db.files == files and owner.is_settled()
+}
+
+test "an overdue merge is installed if it still comes first, and its rival is abandoned" {
+  var outbox = Outbox {}
+  var (owner, hung) = race(edit outbox)
+  expect owner.must_use(3, 121, edit outbox).ticket.merge == 2
+
+  owner.answer(hung, 122, edit outbox)
+  expect outbox.events.last() is :installed(events.Installed { merge: 1, .. })
+  expect owner.offer(4, 122, edit outbox) is none
+  expect outbox.events.last() == :abandoned(2) and owner.is_settled()
+}
+
+test "an outdated merge is abandoned when its last helper goes silent" {
+  var outbox = Outbox {}
+  var (owner, _) = race(edit outbox)
+  owner.finish_merge_2(edit outbox)
+  owner.tick(141, edit outbox)
+  expect outbox.events.last() == :abandoned(1) and owner.is_settled()
+}
