@@ -1,0 +1,46 @@
+// A simulated network that delays, reorders, loses and repeats messages.
+import random
+import ./messages { Message, Tick }
+
+pub type Percent = Int where 0 <= it <= 100
+pub type Delay = u32 where it >= 1
+
+pub fn happens(edit rng: random.Rng, chance: Percent) -> Bool { rng.below(100) < chance }
+
+pub data Conditions { max_delay: Delay, loss: Percent, repeats: Percent }
+
+pub type Network {
+  conditions: Conditions,
+  rng: random.Rng,
+  arrivals: Map<Tick, List<Message>> = Map(),
+  pub readonly sent: Int = 0,
+  pub readonly lost: Int = 0,
+  pub readonly repeated: Int = 0,
+}
+
+pub fn Network.new(conditions: Conditions, rng: random.Rng) -> Network {
+  Network { conditions, rng }
+}
+
+pub fn Network.send(edit self, take message: Message, now: Tick) {
+  @sent += 1
+  if happens(edit @rng, @conditions.loss) {
+    @lost += 1
+    return
+  }
+
+  if happens(edit @rng, @conditions.repeats) {
+    @repeated += 1
+    @schedule(message, now)
+  }
+
+  @schedule(message, now)
+}
+
+fn Network.schedule(edit self, take message: Message, now: Tick) {
+  delay = @rng.between(1, @conditions.max_delay)
+  @arrivals.get_or_insert(now + delay, []).push(message)
+}
+
+// Returns the messages that arrive at this tick. It has to be called for every tick.
+pub fn Network.deliver(edit self, now: Tick) -> List<Message> { @arrivals.swap_remove(now) else [] }
