@@ -1,0 +1,88 @@
+// The simulated machine that a helper runs on, and the ways that it goes wrong.
+import random
+import ./helpers { Helper }
+import ./merges { Order }
+import ./messages { HelperId, Message, OwnerId, Tick, Ticket }
+import ./network { Percent, happens }
+
+pub type Fault =
+  | crash   // It loses its part and its messages, and restarts later.
+  | freeze  // It does nothing at all for a while, and then carries on where it was.
+  | hang    // Its merging stops for a while, but it still answers and sends heartbeats.
+
+// The chances of each kind of trouble, for each part that's taken on. Half of the stalls are
+// freezes, and half are hangs.
+pub data Risks { crashes: Percent, stalls: Percent }
+
+const min_fault_ticks = 30
+const max_fault_ticks = 400
+
+pub data Trouble { fault: Fault, from: Tick, until: Tick }
+
+pub data Delivery { owner: OwnerId, ticket: Ticket, order: Order }
+
+pub type Machine {
+  helper: Helper,
+  owner_count: Size,
+  risks: Risks,
+  rng: random.Rng,
+  inbox: List<Delivery> = [],
+  trouble: Trouble? = none,  // It may not have begun yet.
+}
+
+pub fn Machine.new(id: HelperId, owner_count: Size, risks: Risks, rng: random.Rng) -> Machine {
+  Machine { helper: Helper(id, owner_count), owner_count, risks, rng }
+}
+
+pub fn Machine.deliver(edit self, take delivery: Delivery) { @inbox.push(delivery) }
+
+// Runs the helper for one tick, and returns any trouble that began in it.
+pub fn Machine.tick(edit self, now: Tick, edit outbox: List<Message>) -> Trouble? {
+  if @trouble?.until == now { @trouble = none }
+
+  match @fault_at(now) {
+    none => {
+      @helper.work(now, edit outbox)
+      @communicate(now, edit outbox)
+    }
+    :hang => @communicate(now, edit outbox)
+    :freeze => {}
+    :crash => {
+      @helper = Helper(@helper.id, @owner_count)
+      @inbox.clear()
+    }
+  }
+
+  if @trouble?.from == now { @trouble } else { none }
+}
+
+fn Machine.fault_at(self, now: Tick) -> Fault? {
+  trouble = try @trouble
+  if trouble.from <= now { trouble.fault } else { none }
+}
+
+fn Machine.communicate(edit self, now: Tick, edit outbox: List<Message>) {
+  was_idle = @helper.task is none
+  for delivery in @inbox.take() {
+    @helper.receive(delivery.owner, delivery.ticket, delivery.order, edit outbox)
+  }
+
+  if was_idle and @helper.task is some(task) {
+    @trouble = draw_trouble(edit @rng, @risks, now, task.work.ticks_left)
+  }
+
+  @helper.send_heartbeat(now, edit outbox)
+}
+
+// Any trouble begins before the work would have ended.
+fn draw_trouble(edit rng: random.Rng, risks: Risks, now: Tick, work_ticks: Int) -> Trouble? {
+  fault = try draw_fault(edit rng, risks)
+  from = now + rng.between(1, work_ticks)
+  Trouble { fault, from, until: from + rng.between(min_fault_ticks, max_fault_ticks) }
+}
+
+fn draw_fault(edit rng: random.Rng, risks: Risks) -> Fault? {
+  if happens(edit rng, risks.crashes) { return :crash }
+  if not happens(edit rng, risks.stalls) { return none }
+  if happens(edit rng, 50) { :freeze } else { :hang }
+}
