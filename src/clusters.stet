@@ -1,0 +1,97 @@
+// The whole simulation: owners with their customers, helpers on their machines, and the network.
+import random
+import ./customers { Customers, Workload }
+import ./events { OwnerEvent }
+import ./machines { Delivery, Machine, Risks, Trouble }
+import ./messages { HelperId, Message, OwnerId, Tick }
+import ./network { Conditions, Network }
+import ./owners { Outbox, Owner }
+
+pub data Scenario {
+  seed: Int,
+  owner_count: Size,
+  helper_count: Size,
+  write_ticks: Tick,  // New writes arrive for this long.
+  workload: Workload,
+  risks: Risks,
+  conditions: Conditions,
+}
+
+pub type Event = owner(OwnerId, OwnerEvent) | helper(HelperId, Trouble)
+
+pub data Site { owner: Owner, customers: Customers, ticks_merging: Int = 0 }
+
+pub type Cluster {
+  pub readonly now: Tick = 0,
+  pub readonly sites: List<Site>,
+  pub readonly network: Network,
+  machines: List<Machine>,
+  write_ticks: Tick,
+}
+
+// Everything random has a generator of its own, so that the same seed gives the same writes
+// whatever the helpers and the network do.
+pub fn Cluster.new(scenario: Scenario) -> Cluster {
+  Scenario { seed, owner_count, helper_count, write_ticks, workload, risks, conditions } = scenario
+  Cluster {
+    sites: List.filled_by(owner_count, id => Site {
+      owner: Owner(OwnerId(id), helper_count > 0),
+      customers: Customers(workload, random.stream(seed, 2 * id + 1)),
+    }),
+    machines: List.filled_by(helper_count, id => {
+      Machine(HelperId(id), owner_count, risks, random.stream(seed, 2 * id + 2))
+    }),
+    network: Network(conditions, random.stream(seed, 0)),
+    write_ticks,
+  }
+}
+
+// After the last write arrives, a run goes on until it's been taken and no merge is left to do.
+pub fn Cluster.is_finished(self) -> Bool {
+  @now >= @write_ticks
+    and @sites.all(site => site.customers.counts.waiting == 0 and site.owner.is_settled())
+}
+
+// Runs every node for one tick, and returns what happened.
+pub fn Cluster.step(edit self) -> List<Event> {
+  var happened = List<Event>(), outgoing = List<Message>()
+  var outboxes = List.filled(@sites.size, Outbox {})
+
+  for message in take @network.deliver(@now) {
+    match take message {
+      :to_helper(helper, owner, ticket, order) =>
+        @machines[Int(helper)].deliver(Delivery { owner, ticket, order })
+      :to_owner(owner, helper, report) =>
+        @sites[Int(owner)].owner.receive(helper, report, @now, edit outboxes[Int(owner)])
+    }
+  }
+
+  for id, edit site in @sites {
+    edit outbox = outboxes[id]
+    if @now < @write_ticks { site.customers.bring_writes() }
+    site.tick(@now, edit outbox)
+    for event in outbox.events.take() { happened.push(:owner(OwnerId(id), event)) }
+    outgoing.append(outbox.messages.take())
+  }
+
+  for id, edit machine in @machines {
+    if machine.tick(@now, edit outgoing) is some(trouble) {
+      happened.push(:helper(HelperId(id), trouble))
+    }
+  }
+
+  for message in take outgoing { @network.send(message, @now) }
+  @now += 1
+  happened
+}
+
+fn Site.tick(edit self, now: Tick, edit outbox: Outbox) {
+  @owner.tick(now, edit outbox)
+  if @owner.own_work is not none { @ticks_merging += 1 }
+  @customers.tick(edit @owner, now, edit outbox)
+}
+
+// Has the customers read back every key that they've written.
+pub fn Cluster.check_all(edit self) {
+  for edit site in @sites { site.customers.check_all(site.owner.db) }
+}

@@ -1,0 +1,161 @@
+import ./plans
+import ./tables { Table }
+import ./parts
+
+const usual = Scenario {
+  seed: 1,
+  owner_count: 2,
+  helper_count: 4,
+  write_ticks: 1500,
+  workload: Workload { writes_per_tick: 4, keys: 5000, deletes: 20, snapshots: 2 },
+  risks: Risks { crashes: 5, stalls: 10 },
+  conditions: Conditions { max_delay: 3, loss: 2, repeats: 2 },
+}
+
+fn expect_good_shape(db: Table) {
+  expect db.files.count(file => file.level == 0) <= 8
+  deeper = db.files
+    .filter(file => file.level > 0)
+    .sorted_by(file => (file.level, file.run.summary.first_key))
+  for at in 1..deeper.size {
+    (left, right) = (deeper[at - 1], deeper[at])
+    expect left.level < right.level or left.run.summary.last_key < right.run.summary.first_key
+  }
+}
+
+// Runs a scenario to its end, and expects every rule to hold on the way. Every key is read back
+// after each install.
+fn run(scenario: Scenario) -> (Cluster, List<Event>) {
+  var cluster = Cluster(scenario), story = List<Event>()
+  while not cluster.is_finished() {
+    expect cluster.now < 50_000
+    for event in cluster.step() {
+      if event is :owner(id, :installed(_)) {
+        edit site = cluster.sites[Int(id)]
+        site.customers.check_all(site.owner.db)
+        expect_good_shape(site.owner.db)
+      }
+
+      if event is :owner(id, :paused) { expect_good_shape(cluster.sites[Int(id)].owner.db) }
+      story.push(event)
+    }
+  }
+
+  cluster.check_all()
+  for site in cluster.sites {
+    expect site.customers.counts.wrong_answers == 0
+    expect site.owner.db.latest == scenario.write_ticks * scenario.workload.writes_per_tick
+    expect plans.backlog(site.owner.db.files) == 0 and site.owner.paused_since is none
+  }
+
+  expect_no_answer_from_replaced_helper(story)
+  (cluster, story)
+}
+
+// Each part of an installed merge was done by the last worker to be given it, who wasn't then lost.
+fn expect_no_answer_from_replaced_helper(story: [Event]) {
+  var holders = Map<(Int, Int, Int), parts.Worker>()
+  for event in story {
+    match event {
+      :owner(id, :assigned(ticket, worker)) =>
+        holders[(Int(id), ticket.merge, ticket.part)] = worker
+      :owner(id, :helper_lost(ticket, _)) =>
+        _ = holders.swap_remove((Int(id), ticket.merge, ticket.part))
+      :owner(id, :installed(merge)) => for part, worker in merge.workers {
+        expect holders.get((Int(id), merge.merge, part)) == worker
+      }
+      else => {}
+    }
+  }
+}
+
+test "with sound helpers, owners never merge, nothing is rejected and no write waits" {
+  (cluster, story) = run(Scenario {
+    ..usual,
+    risks: Risks { crashes: 0, stalls: 0 },
+    conditions: Conditions { max_delay: 1, loss: 0, repeats: 0 },
+  })
+
+  expect cluster.sites.all(
+    site => site.ticks_merging == 0 and site.customers.counts.ticks_waited == 0
+  )
+  expect story.all(event => event is :owner(_, :planned(_) | :assigned(_, _) | :installed(_)))
+}
+
+test "with no helpers, merging takes time from the customers" {
+  (cluster, _) = run(Scenario { ..usual, helper_count: 0 })
+  expect cluster.sites.all(
+    site => site.ticks_merging > 0 and site.customers.counts.ticks_waited > 0
+  )
+}
+
+test "a rough run has every kind of trouble, and keeps every rule" {
+  (_, story) = run(Scenario {
+    ..usual,
+    helper_count: 8,
+    workload: Workload { ..usual.workload, writes_per_tick: 8 },
+    risks: Risks { crashes: 10, stalls: 30 },
+    conditions: Conditions { max_delay: 5, loss: 5, repeats: 10 },
+  })
+
+  for fault in machines.Fault.all {
+    expect story.any(event => event is :helper(_, trouble) and trouble.fault == fault)
+  }
+
+  for unwanted in events.Unwanted.all {
+    expect story.any(event => event is :owner(_, :answer_rejected(_, _, why)) and why == unwanted)
+  }
+
+  expect story.any(event => event is :owner(_, :merge_rejected(_, :inputs_replaced)))
+  expect story.any(event => event is :owner(_, :abandoned(_)))
+  expect story.any(event => event is :owner(_, :resumed(_)))
+  expect story.any(event => event is :owner(_, :installed(merge)) and merge.markers_dropped > 0)
+}
+
+test "the backlog clears even if the helpers or the network never work" {
+  _ = run(
+    each(
+      Scenario { ..usual, risks: Risks { crashes: 100, stalls: 0 } },
+      Scenario { ..usual, risks: Risks { crashes: 0, stalls: 100 } },
+      Scenario { ..usual, conditions: Conditions { ..usual.conditions, loss: 100 } },
+      Scenario { ..usual, conditions: Conditions { ..usual.conditions, repeats: 100 } },
+      Scenario { ..usual, conditions: Conditions { ..usual.conditions, max_delay: 200 } },
+    )
+  )
+}
+
+test "the same scenario gives the same run, and another seed a different one" {
+  expect run(usual).1 == run(usual).1
+  expect run(usual).1 != run(Scenario { ..usual, seed: 2 }).1
+}
+
+type Few = Int where 0 <= it <= 4
+type Spread = one_key | crowded | sparse
+
+test "every rule holds in any small cluster" (
+  seed: Int,
+  helper_count: Few,
+  snapshots: Few,
+  spread: Spread,
+  deletes: network.Percent,
+  risks: Risks,
+  conditions: Conditions,
+) {
+  set_time_limit(120s)
+  keys = match spread {
+    :one_key => 1
+    :crowded => 300
+    :sparse => 20_000
+  }
+
+  workload = Workload { writes_per_tick: 8, keys: u32(keys), deletes, snapshots: u16(snapshots) }
+  _ = run(Scenario {
+    seed,
+    owner_count: 2,
+    helper_count,
+    write_ticks: 520,
+    workload,
+    risks,
+    conditions,
+  })
+}
