@@ -1,0 +1,31 @@
+const ticket = Ticket { merge: 7, part: 1, attempt: 2 }
+
+test "a line has the tick, the node and what happened" {
+  expect line(42, :owner(OwnerId(0), :paused))
+    == "    42  owner 1    PAUSED writers: level 0 has 8 files"
+  expect line(9, :helper(HelperId(2), Trouble { fault: :crash, from: 9, until: 50 }))
+    == "     9  helper 3   crashed, and is down until tick 50"
+}
+
+test "a rejection says what was rejected and why" {
+  expect owner_event(:answer_rejected(ticket, :helper(HelperId(0)), :replaced))
+    == "REJECTED merge 7 part 2 from helper 1: the helper had been replaced"
+  expect owner_event(:merge_rejected(7, :inputs_replaced))
+    == "REJECTED merge 7: another merge has replaced its inputs"
+}
+
+test "an install says what went in and what came out" {
+  merge = Installed {
+    merge: 7,
+    output_level: 2,
+    workers: [:helper(HelperId(0)), :owner],
+    files_in: 5,
+    files_out: 3,
+    entries_in: 900,
+    entries_out: 700,
+    markers_dropped: 1,
+  }
+
+  expect installed(merge)
+    == "installed merge 7 in level 2: 2 parts (1 by itself), 5 -> 3 files, 900 -> 700 entries, 1 marker dropped"
+}
