@@ -19,7 +19,7 @@ pub data Scenario {
 
 pub type Event = owner(OwnerId, OwnerEvent) | helper(HelperId, Trouble)
 
-pub data Site { owner: Owner, customers: Customers, ticks_merging: Int = 0 }
+pub data Site { owner: Owner, customers: Customers }
 
 pub type Cluster {
   pub readonly now: Tick = 0,
@@ -69,7 +69,8 @@ pub fn Cluster.step(edit self) -> List<Event> {
   for id, edit site in @sites {
     edit outbox = outboxes[id]
     if @now < @write_ticks { site.customers.bring_writes() }
-    site.tick(@now, edit outbox)
+    site.owner.tick(@now, edit outbox)
+    site.customers.tick(edit site.owner, @now, edit outbox)
     for event in outbox.events.take() { happened.push(:owner(OwnerId(id), event)) }
     outgoing.append(outbox.messages.take())
   }
@@ -85,13 +86,11 @@ pub fn Cluster.step(edit self) -> List<Event> {
   happened
 }
 
-fn Site.tick(edit self, now: Tick, edit outbox: Outbox) {
-  @owner.tick(now, edit outbox)
-  if @owner.own_work is not none { @ticks_merging += 1 }
-  @customers.tick(edit @owner, now, edit outbox)
-}
-
 // Has the customers read back every key that they've written.
 pub fn Cluster.check_all(edit self) {
   for edit site in @sites { site.customers.check_all(site.owner.db) }
+}
+
+pub fn Cluster.wrong_answers(self) -> Int {
+  @sites.sum(site => site.customers.counts.wrong_answers)
 }

@@ -76,17 +76,16 @@ test "with sound helpers, owners never merge, nothing is rejected and no write w
     conditions: Conditions { max_delay: 1, loss: 0, repeats: 0 },
   })
 
-  expect cluster.sites.all(
-    site => site.ticks_merging == 0 and site.customers.counts.ticks_waited == 0
+  expect cluster.sites.all(site => site.customers.counts.ticks_waited == 0)
+  expect story.all(
+    event => event is :owner(_, :planned(_) | :assigned(_, :helper(_)) | :installed(_))
   )
-  expect story.all(event => event is :owner(_, :planned(_) | :assigned(_, _) | :installed(_)))
 }
 
 test "with no helpers, merging takes time from the customers" {
-  (cluster, _) = run(Scenario { ..usual, helper_count: 0 })
-  expect cluster.sites.all(
-    site => site.ticks_merging > 0 and site.customers.counts.ticks_waited > 0
-  )
+  (cluster, story) = run(Scenario { ..usual, helper_count: 0 })
+  expect story.any(event => event is :owner(_, :assigned(_, :owner)))
+  expect cluster.sites.all(site => site.customers.counts.ticks_waited > 0)
 }
 
 test "a rough run has every kind of trouble, and keeps every rule" {

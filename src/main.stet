@@ -1,10 +1,11 @@
 // The command. It reads a scenario from its options, runs it and prints what happens.
 import cli
-import ./clusters { Cluster, Scenario }
+import ./clusters { Cluster, Event, Scenario }
 import ./customers { KeyCount, Workload }
 import ./machines { Risks }
 import ./narration
 import ./network { Conditions, Delay, Percent }
+import ./reports { Report }
 
 type OwnerCount = u16 where it >= 1
 
@@ -24,9 +25,10 @@ data Options {
   loss: Percent = 2,  // percent of messages that are lost
   repeats: Percent = 2,  // percent of the other messages that arrive twice
   verbose: Bool,  // also show each plan, and who is given each part
-}
+  quiet: Bool,  // leave out the events, and show only the tables
+} where not (verbose and quiet), "--verbose and --quiet can't be used together"
 
-Options is cli.Cli { verbose as "-v --verbose" }
+Options is cli.Cli { verbose as "-v --verbose", quiet as "-q --quiet" }
 
 fn Options.scenario(self) -> Scenario {
   Scenario {
@@ -45,20 +47,28 @@ fn Options.scenario(self) -> Scenario {
   }
 }
 
+fn Options.shows(self, event: Event) -> Bool {
+  @verbose or not (@quiet or narration.is_routine(event))
+}
+
 fn main() -> u8 {
   options = cli.read<Options>("mergefarm") catch e { return cli.report(e) }
-  var cluster = Cluster(options.scenario())
+  var cluster = Cluster(options.scenario()), report = Report(options.owners, options.keys)
 
-  Console.print(narration.heading)
+  if not options.quiet { Console.print(narration.heading) }
   while not cluster.is_finished() {
     now = cluster.now
-    for event in cluster.step() {
-      if options.verbose or not narration.is_routine(event) {
-        Console.print(narration.line(now, event))
-      }
+    happened = cluster.step()
+    report.watch(cluster, happened)
+    for event in happened {
+      if options.shows(event) { Console.print(narration.line(now, event)) }
     }
   }
 
   cluster.check_all()
-  if cluster.sites.all(site => site.customers.counts.wrong_answers == 0) { 0 } else { 1 }
+  if not options.quiet { Console.print("") }
+  Console.print(report.timeline())
+  Console.print(report.totals(cluster))
+  Console.print(report.conclusion(cluster))
+  if cluster.wrong_answers() == 0 { 0 } else { 1 }
 }
