@@ -123,6 +123,20 @@ test "the backlog clears even if the helpers or the network never work" {
   )
 }
 
+test "merges stay small under a long overload" {
+  workload = Workload { ..usual.workload, writes_per_tick: 8, keys: 4_000_000_000 }
+  var cluster =
+    Cluster(Scenario { ..usual, owner_count: 1, helper_count: 1, write_ticks: 4000, workload })
+  while not cluster.is_finished() {
+    for event in cluster.step() {
+      // That's 8 files in level 0, and twice level 1's share.
+      if event is :owner(_, :installed(merge)) and merge.output_level == 1 {
+        expect merge.entries_in <= 2048 + 4096
+      }
+    }
+  }
+}
+
 test "the same scenario gives the same run, and another seed a different one" {
   expect run(usual).1 == run(usual).1
   expect run(usual).1 != run(Scenario { ..usual, seed: 2 }).1

@@ -6,9 +6,13 @@ import ./tables { File }
 // Level 0 is merged once it has this many files, since a read has to search all of them.
 pub const level_0_merge_files = 4
 
-// A deeper level is merged once it has more entries than this, times the growth for each level.
+// A deeper level is merged once it has more than its share of entries, which grows with each level.
 const level_1_entries = 2048
 const level_growth = 4
+
+// Nothing is merged into a level that has more than this many times its share. Otherwise a busy
+// owner would keep rewriting an ever larger level 1, and never get around to emptying it.
+const max_overfill = 2
 
 const part_entries = 512
 const sample_spacing = 16
@@ -31,6 +35,8 @@ pub fn choose(files: [File], reserved: Set<Int>) -> Plan? {
     if excess(free, level) == 0 { continue }
 
     next_level = in_level(files, level + 1)
+    if entry_count(next_level) > max_overfill * share(level + 1) { continue }
+
     for group in groups(files, free, level) {
       inputs = group + overlapping(next_level, group)
       if not inputs.any(file => reserved.has(file.id)) {
@@ -58,8 +64,10 @@ fn excess(files: [File], level: Size) -> Int {
     return if files.size >= level_0_merge_files { entry_count(files) } else { 0 }
   }
 
-  max(entry_count(files) - level_1_entries * level_growth.pow(level - 1), 0)
+  max(entry_count(files) - share(level), 0)
 }
+
+fn share(level: Size) -> Int { level_1_entries * level_growth.pow(level - 1) }
 
 // Returns the files that reach in between the group's lowest and highest keys. Merging all of those
 // that a level has keeps it free of overlaps.

@@ -47,6 +47,12 @@ test "a full level sends down its oldest file that's free to go" {
   expect chosen_ids(files, [3]) is none
 }
 
+test "level 0 waits while level 1 has more than twice its share" {
+  level_0 = crowded_level_0().filter(file => file.level == 0)
+  expect chosen_ids(level_0 + [span(1, 1, 0, 4096)], []) == [5, 6, 7, 8, 1]
+  expect chosen_ids(level_0 + [span(1, 1, 0, 4097)], []) == [1]
+}
+
 fn part_sizes(inputs: [File]) -> List<Int> {
   orders = divide(inputs).map(range => {
     Order { inputs, range, snapshots: [], other_files: [], file_size: 1 }
