@@ -142,6 +142,20 @@ test "the same scenario gives the same run, and another seed a different one" {
   expect run(usual).1 != run(Scenario { ..usual, seed: 2 }).1
 }
 
+test "a seed ends with the same data, whatever the helpers do" {
+  busy = Scenario {
+    ..usual,
+    write_ticks: 800,
+    workload: Workload { ..usual.workload, writes_per_tick: 8 },
+  }
+
+  helped = run(busy).0.sites[0].owner.db
+  alone = run(Scenario { ..busy, helper_count: 0 }).0.sites[0].owner.db
+  for key in 0..5000 {
+    expect helped.get(key, helped.latest) == alone.get(key, alone.latest)
+  }
+}
+
 type Few = Int where 0 <= it <= 4
 type Spread = one_key | crowded | sparse
 

@@ -26,14 +26,17 @@ pub data Counts {
 
 pub type Customers {
   workload: Workload,
-  rng: random.Rng,
+  write_rng: random.Rng,  // This is apart, so that a pause delays the writes without changing them.
+  read_rng: random.Rng,
   history: Map<Key, List<Write>> = Map(),
   snapshots: List<Snapshot> = [],
   pub readonly counts: Counts = Counts {},
 }
 
 pub fn Customers.new(workload: Workload, rng: random.Rng) -> Customers {
-  Customers { workload, rng }
+  var read_rng = rng
+  write_rng = random.new(read_rng.next())
+  Customers { workload, write_rng, read_rng }
 }
 
 pub fn Customers.bring_writes(edit self) { @counts.waiting += @workload.writes_per_tick }
@@ -46,16 +49,15 @@ pub fn Customers.tick(edit self, edit owner: Owner, now: Tick, edit outbox: Outb
 
   @counts.ticks_waited += @counts.waiting
   @renew_snapshots(edit owner, now)
-  @check_key(owner.db, @random_key())
+  key = @read_rng.below(@workload.keys)
+  @check_key(owner.db, key)
 }
-
-fn Customers.random_key(edit self) -> Key { @rng.below(@workload.keys) }
 
 fn Customers.write_one(edit self, edit owner: Owner, now: Tick, edit outbox: Outbox) {
   @counts.waiting -= 1
   @counts.writes += 1
-  key = @random_key()
-  value: Int? = if happens(edit @rng, @workload.deletes) { none } else { @counts.writes }
+  key = @write_rng.below(@workload.keys)
+  value: Int? = if happens(edit @write_rng, @workload.deletes) { none } else { @counts.writes }
   owner.write(key, value, now, edit outbox)
   @history.get_or_insert(key, []).push(Write { number: @counts.writes, value })
 }
@@ -66,7 +68,7 @@ fn Customers.renew_snapshots(edit self, edit owner: Owner, now: Tick) {
   }
 
   while @snapshots.size < @workload.snapshots {
-    closes_at = now + @rng.between(1, max_snapshot_ticks)
+    closes_at = now + @read_rng.between(1, max_snapshot_ticks)
     @snapshots.push(Snapshot {
       as_of: owner.open_snapshot(),
       writes_seen: @counts.writes,
