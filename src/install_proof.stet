@@ -18,19 +18,6 @@ spec fn is_installed(before: [File], after: [File], inputs: [File], pieces: [Pie
 proof fn contents_after_install(files: [File], inputs: [File], pieces: [Piece], added: [File]) {
   require added.map(file => file.run) == pieces.flat_map(piece => piece.outputs)
   claim is_installed(files, files.filter(file => not inputs.has(file)) + added, inputs, pieces)
-
-  prove every entry: Entry {
-    in_files(added, entry) == in_runs(added.map(file => file.run), entry)
-  }
-
-  prove every entry: Entry {
-    in_runs(pieces.flat_map(piece => piece.outputs), entry) == in_pieces(pieces, entry)
-  }
-
-  prove every entry: Entry {
-    in_files(files.filter(file => not inputs.has(file)), entry)
-      == in_other_files(files, inputs, entry)
-  }
 }
 
 proof fn nothing_is_added(before: [File], after: [File], inputs: [File], pieces: [Piece]) {
@@ -90,13 +77,4 @@ proof fn newest_is_not_hidden(db: Table, piece: Piece, newest: Entry, as_of: Seq
   require db.find(newest.key, as_of) == newest
   require in_files(piece.inputs, newest) and piece.range.has(newest.key)
   claim in_runs(piece.outputs, newest) or piece.dropped_markers.has(newest)
-
-  prove every cover: Entry {
-    if in_files(piece.inputs, cover) and merges.hides(cover, newest, piece.snapshots) {
-      cover == newest
-    }
-  } by {
-    prove in_files(db.files, cover)
-    prove cover.sequence <= as_of
-  }
 }

@@ -96,9 +96,6 @@ pub fn is_whole(pieces: [Piece], inputs: [File]) -> Bool {
     }
 
     invariant every i in 0..at { pieces[i].range.to <= next_key }
-    invariant every i in 0..at {
-      every j in 0..i { pieces[j].range.to <= pieces[i].range.from }
-    }
 
     if piece.inputs != inputs or piece.range.from != next_key or piece.range.to < next_key {
       return false

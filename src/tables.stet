@@ -206,7 +206,6 @@ pub fn Table.install(edit self, inputs: [File], pieces: [Piece], level: Size) fa
   @next_file_id += added.size
 
   proof contents_after_install(before.files, inputs, pieces, added)
-  prove is_installed(before.files, @files, inputs, pieces)
   proof nothing_is_added(before.files, @files, inputs, pieces)
   prove every key: Key, as_of: Sequence {
     if @is_reader(as_of) { keeps_answer(before, self, key, as_of) }
