@@ -17,3 +17,31 @@
 6. Writers may be paused, but never for good: whatever the helpers and the network do, every write
    is taken in the end, and the backlog clears.
 7. The same options give the same run.
+
+## Other rules
+- Every 256 writes make a file in level 0, which is due to be merged at 4 files. Writers are paused
+  while it has 8. Their writes wait, and none is refused.
+- Level 1's share is 2,048 entries, and each deeper level's is 4 times the last. A level that's over
+  its share sends down the file with the oldest entry. Nothing is merged into a level that has more
+  than twice its share.
+- A merge has one part for each 512 entries. One key's entries are never split between parts or files.
+- Any node merges 25 entries in a tick, and does one part at a time. Every node can read every file,
+  so a message takes no longer for a large part.
+- Helpers offer themselves to every owner, and serve the first to ask. They report every 5 ticks.
+- An owner takes a part back after hearing nothing of it for more than 20 ticks. So a lost order or
+  a lost answer costs the same as a crash, and the part is done again.
+- An owner does a part itself if no helper is idle 150 ticks after the merge was planned, or if none
+  is idle while writers are paused. It also does one that has been taken back 3 times, and every
+  part if there are no helpers.
+- A merge reserves its inputs until one helper has had a part of it for more than 120 ticks. After
+  that another merge may use them, and the first to finish is installed. The other is rejected when
+  its last part returns, or abandoned if it has a part that nobody is working on.
+- Whether another file may hold an older value is judged by its key range and its oldest entry,
+  without reading it. So a marker is sometimes kept, or a merge rejected and planned again, when
+  there was no such value. A marker that's kept waits for its file's next merge.
+- A crash or a stall lasts 30 to 400 ticks. Half of the stalls are silent, and in the rest the
+  helper still sends heartbeats.
+- Keys are chosen evenly. A snapshot lasts up to 600 ticks, and then another is opened.
+- After `--ticks`, the run goes on, faults and all, until every write is taken and no merge is due
+  or under way.
+- A seed gives each owner the same writes, whatever the helpers and the network do.
