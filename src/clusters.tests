@@ -1,4 +1,5 @@
 import ./plans
+import ./runs { Key }
 import ./tables { Table }
 import ./parts
 
@@ -10,6 +11,12 @@ const usual = Scenario {
   workload: Workload { writes_per_tick: 4, keys: 5000, deletes: 20, snapshots: 2 },
   risks: Risks { crashes: 5, stalls: 10 },
   conditions: Conditions { max_delay: 3, loss: 2, repeats: 2 },
+}
+
+// Changes a value behind the customers' backs, as a bug in an owner might.
+pub fn corrupt(edit cluster: Cluster, site: Size, key: Key) {
+  var outbox = Outbox {}
+  cluster.sites[site].owner.write(key, -1, cluster.now, edit outbox)
 }
 
 fn expect_good_shape(db: Table) {

@@ -53,7 +53,12 @@ fn Options.shows(self, event: Event) -> Bool {
 
 fn main() -> u8 {
   options = cli.read<Options>("mergefarm") catch e { return cli.report(e) }
-  var cluster = Cluster(options.scenario()), report = Report(options.owners, options.keys)
+  run_to_end(Cluster(options.scenario()), options)
+}
+
+// Prints the run's events and tables, and returns the exit code.
+fn run_to_end(take cluster: Cluster, options: Options) -> u8 {
+  var report = Report(options.owners, options.keys)
 
   if not options.quiet { Console.print(narration.heading) }
   while not cluster.is_finished() {

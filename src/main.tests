@@ -7,7 +7,7 @@ test "a run shows installs, rejections and the helpers' troubles" with scenarios
   with_tool(() => {
     run = run_command("")
     expect run.exit_code == 0 and run.stderr == ""
-    for text in ["installed merge 1 in level 1", "REJECTED", "crashed", "stalled"] {
+    for text in ["installed merge 1 in level 1", "REJECTED", "crashed", " stalled"] {
       expect run.stdout.contains(text)
     }
 
@@ -101,4 +101,78 @@ test "a run of no length has nothing to report" with scenarios {
     run = run_command("--ticks 0")
     expect run.exit_code == 0 and run.stdout.contains("The run ended at tick 0.")
   })
+}
+
+test "each option reaches its own place in the scenario" {
+  options = Options {
+    seed: 11,
+    owners: 12,
+    helpers: 13,
+    ticks: 14,
+    writes: 15,
+    keys: 16,
+    deletes: 17,
+    snapshots: 18,
+    crashes: 19,
+    stalls: 20,
+    delay: 21,
+    loss: 22,
+    repeats: 23,
+    verbose: false,
+    quiet: false,
+  }
+
+  expect options.scenario() == Scenario {
+    seed: 11,
+    owner_count: 12,
+    helper_count: 13,
+    write_ticks: 14,
+    workload: Workload { writes_per_tick: 15, keys: 16, deletes: 17, snapshots: 18 },
+    risks: Risks { crashes: 19, stalls: 20 },
+    conditions: Conditions { max_delay: 21, loss: 22, repeats: 23 },
+  }
+}
+
+test "--crashes and --stalls each cause just their own kind of trouble" with scenarios {
+  with_tool(() => {
+    crashing = run_command("--ticks 300 --crashes 100 --stalls 0").stdout
+    expect crashing.contains("crashed") and not crashing.contains(" stalled")
+
+    stalling = run_command("--ticks 300 --crashes 0 --stalls 100").stdout
+    expect stalling.contains(" stalled") and not stalling.contains("crashed")
+  })
+}
+
+// The one helper offers itself to both owners at ticks 0 and 5.
+test "--loss loses messages, and --repeats repeats them" with scenarios {
+  with_tool(() => {
+    expect run_command("--ticks 10 --helpers 1 --loss 100 --repeats 0").stdout
+      .contains("Messages sent: 4. Lost: 4. Repeated: 0.\n")
+    expect run_command("--ticks 10 --helpers 1 --loss 0 --repeats 100").stdout
+      .contains("Messages sent: 4. Lost: 0. Repeated: 4.\n")
+  })
+}
+
+// Each of 2 owners has 3 readers, who read one key in each of 50 ticks, and all 5 keys at the end.
+test "a run ends by reading back every key" with scenarios {
+  with_tool(() => {
+    expect run_command("--ticks 50 --keys 5 --snapshots 2").stdout
+      .ends_with("Reads checked: {2 * 3 * (50 + 5)}. Wrong answers: 0.\n")
+  })
+}
+
+// The damage is done after the last tick, so only the closing read can find it.
+test "the exit code is 1 if any owner gives a wrong answer, however many there are" {
+  options = Options { ticks: 200, writes: 8, keys: 300, snapshots: 0, verbose: false, quiet: true }
+  var cluster = Cluster(options.scenario())
+  while not cluster.is_finished() { _ = cluster.step() }
+
+  site = each(0, 1)
+  wrong = each(0, 1, 256)
+  db = copy cluster.sites[site].owner.db
+  written = List.filled_by(300, key => key).filter(key => db.find(key, db.latest) is not none)
+  for key in written[..wrong] { clusters.corrupt(edit cluster, site, key) }
+
+  expect run_to_end(cluster, options) == if wrong == 0 { 0 } else { 1 }
+  expect Console.print.calls.any(call => call.args.t.ends_with("Wrong answers: {wrong}."))
 }
