@@ -1,5 +1,6 @@
 // These tests run the real main on a simulated machine.
 import server/scenarios { run_command }
+import ./samples { table_rows }
 
 fn with_tool(scene: fn()) { scenarios.run(main, autostart: false, scene) }
 
@@ -41,13 +42,6 @@ test "a number that's out of range is refused" with scenarios {
       expect run.exit_code == 2 and run.stdout == "" and run.stderr.contains(arguments.cut(' ').0)
     }
   })
-}
-
-// Returns the cells of each row below the heading of a table in the output.
-fn table_rows(output: Str, heading: Str) -> List<List<Text>> {
-  section =
-    output.split_text("\n\n").first_where(text => text.contains(heading)) else panic("no {heading}")
-  section.lines()[1..].map(line => line.words().map(word => copy word))
 }
 
 fn column(rows: [List<Text>], at: Int) -> List<Int> {
