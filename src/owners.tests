@@ -197,3 +197,37 @@ test "an outdated merge is abandoned when its last helper goes silent" {
   owner.tick(141, edit outbox)
   expect outbox.events.last() == :abandoned(1) and owner.is_settled()
 }
+
+// Nobody offers to help with merge 2, so the owner starts on it at tick 271. It has 21 ticks to go.
+fn race_with_own_work(edit outbox: Outbox) -> (Owner, Sent) {
+  var (owner, hung) = race(edit outbox)
+  owner.offers.clear()
+  for now in 121..=271 {
+    owner.receive(hung.helper, :working(hung.ticket), now, edit outbox)
+    owner.tick(now, edit outbox)
+  }
+
+  expect owner.own_work?.ticket == Ticket { merge: 2, part: 0, attempt: 1 }
+  (owner, hung)
+}
+
+test "an owner stops work on its own part of a merge that it abandons" {
+  var outbox = Outbox {}
+  var (owner, hung) = race_with_own_work(edit outbox)
+  owner.answer(hung, 272, edit outbox)
+  owner.tick(272, edit outbox)
+  expect outbox.events.last() == :abandoned(2)
+  expect owner.write_capacity() == 8 and owner.is_settled()
+}
+
+test "an owner carries on with its own part when it abandons another merge" {
+  var outbox = Outbox {}
+  var (owner, _) = race(edit outbox)
+  owner.finish_merge_2(edit outbox)
+  owner.fill(8, 122, edit outbox)
+  owner.tick(140, edit outbox)
+  own = owner.own_work?.ticket else panic("a paused owner merges by itself")
+
+  owner.tick(141, edit outbox)
+  expect outbox.events.last() == :abandoned(1) and owner.own_work?.ticket == own
+}
