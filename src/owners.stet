@@ -40,8 +40,16 @@ pub type Owner {
   jobs: List<Job> = [],
   merges_planned: Int = 0,
 }
+  // Only a customer's own request changes what any reader is told. (`part` just lends a part.)
+  claim every method except [write, open_snapshot, close_snapshot, part] {
+    tables.same_answers(old @db, @db)
+  }
 
-pub fn Owner.new(id: OwnerId, has_helpers: Bool) -> Owner { Owner { id, has_helpers } }
+pub fn Owner.new(id: OwnerId, has_helpers: Bool) -> Owner {
+  claim every key: Key, as_of: Sequence { result.db.get(key, as_of) is none }
+
+  Owner { id, has_helpers }
+}
 
 pub fn Owner.is_settled(self) -> Bool { @jobs.is_empty() and @own_work is none }
 
@@ -54,6 +62,21 @@ pub fn Owner.write_capacity(self) -> Int {
 pub fn Owner.write(edit self, key: Key, value: Int?, now: Tick, edit outbox: Outbox) {
   require @paused_since is none
 
+  // A current reader finds the new value, and nothing else changes for anyone.
+  claim @db.get(key, @db.latest) == value
+  claim every other: Key {
+    if other != key {
+      @db.get(other, @db.latest) == (old @db).get(other, old @db.latest)
+    }
+  }
+
+  claim @db.snapshots == old @db.snapshots
+  claim every any_key: Key, snapshot: Sequence {
+    if @db.snapshots.has(snapshot) {
+      @db.get(any_key, snapshot) == (old @db).get(any_key, snapshot)
+    }
+  }
+
   @db.write(key, value)
   if @db.memory.size < memory_entries { return }
   @db.flush()
@@ -61,13 +84,26 @@ pub fn Owner.write(edit self, key: Key, value: Int?, now: Tick, edit outbox: Out
   @plan_merges(now, edit outbox)
 }
 
-pub fn Owner.open_snapshot(edit self) -> Sequence { @db.open_snapshot() }
+// The snapshot starts out with a current reader's answers.
+pub fn Owner.open_snapshot(edit self) -> Sequence {
+  claim result == @db.latest and @db.snapshots == old @db.snapshots + [result]
+  claim tables.same_contents(old @db, @db)
 
-pub fn Owner.close_snapshot(edit self, snapshot: Sequence) { @db.close_snapshot(snapshot) }
+  @db.open_snapshot()
+}
+
+// Every other reader's snapshot stays open, even if it has the same number.
+pub fn Owner.close_snapshot(edit self, snapshot: Sequence) {
+  claim tables.same_contents(old @db, @db)
+  claim every other: Sequence {
+    @db.snapshots.count_of(other)
+      == (old @db.snapshots).count_of(other) - if other == snapshot { 1 } else { 0 }
+  }
+
+  @db.close_snapshot(snapshot)
+}
 
 pub fn Owner.receive(edit self, helper: HelperId, report: Report, now: Tick, edit outbox: Outbox) {
-  claim tables.same_answers(old @db, @db)
-
   // An answer is used only if it's from the attempt that has its part now.
   claim if report is :done(ticket, _) and not (old self).is_waiting_for(ticket) {
     identical(self, old self)
@@ -88,8 +124,6 @@ pub fn Owner.receive(edit self, helper: HelperId, report: Report, now: Tick, edi
 }
 
 pub fn Owner.tick(edit self, now: Tick, edit outbox: Outbox) {
-  claim tables.same_answers(old @db, @db)
-
   if edit @own_work is some(work) and work.advance() is some(piece) {
     ticket = work.ticket
     @own_work = none
@@ -241,7 +275,6 @@ fn Owner.take_answer(
   now: Tick,
   edit outbox: Outbox,
 ) {
-  claim tables.same_answers(old @db, @db)
   claim if not (old self).is_waiting_for(ticket) { identical(self, old self) }
 
   at = @jobs.find_where(job => job.id == ticket.merge) else {
@@ -260,8 +293,6 @@ fn Owner.take_answer(
 }
 
 fn Owner.finish(edit self, job: Job, now: Tick, edit outbox: Outbox) {
-  claim tables.same_answers(old @db, @db)
-
   event: OwnerEvent = {
     @db.install(job.inputs, job.pieces(), job.output_level)
     OwnerEvent.installed(job.outcome())

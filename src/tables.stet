@@ -21,6 +21,7 @@ pub type Table {
   next_file_id: Int = 1,
 }
   claim @flushed <= @latest
+  claim every snapshot in @snapshots { snapshot <= @latest }
   claim every file in @files { file.id < @next_file_id }
   claim every entry in @memory { @flushed < entry.sequence <= @latest }
   claim every entry: Entry {
@@ -169,6 +170,14 @@ pub spec fn same_answers(before: Table, after: Table) -> Bool {
     and every key: Key, as_of: Sequence {
       if before.is_reader(as_of) { after.get(key, as_of) == before.get(key, as_of) }
     }
+}
+
+// At most the snapshots differ.
+pub spec fn same_contents(before: Table, after: Table) -> Bool {
+  after.latest == before.latest
+    and after.memory == before.memory
+    and after.files == before.files
+    and every key: Key, as_of: Sequence { after.get(key, as_of) == before.get(key, as_of) }
 }
 
 // Replaces the inputs with the outputs of all of the pieces, which go in the given level.
