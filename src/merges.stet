@@ -9,6 +9,15 @@ pub const all_keys = KeyRange { from: 0, to: runs.key_limit }
 
 pub fn KeyRange.has(self, key: Key) -> Bool { @from <= key < @to }
 
+// Each range begins where the last one ended, from the lowest key to the highest.
+pub spec fn divides_all_keys(ranges: [KeyRange]) -> Bool {
+  ranges.size > 0
+    and ranges[0].from == 0
+    and ranges[ranges.size - 1].to == runs.key_limit
+    and (every range in ranges { range.from <= range.to })
+    and every i in 1..ranges.size { ranges[i].from == ranges[i - 1].to }
+}
+
 pub type FileSize = Size where it >= 1
 
 // All that's needed to do one part of a merge, as the owner saw it when it gave out that part.
@@ -69,8 +78,24 @@ pub type Piece {
     }
   }
 
+// What an owner can count on in the result of an order.
+pub spec fn Piece.follows(self, order: Order) -> Bool {
+  @inputs == order.inputs
+    and @range == order.range
+    and @snapshots == order.snapshots
+    and every marker in @dropped_markers, file in order.other_files {
+      not may_hold_older(file, marker)
+    }
+}
+
+pub spec fn make_up_merge(pieces: [Piece], inputs: [File]) -> Bool {
+  divides_all_keys(pieces.map(piece => piece.range))
+    and every piece in pieces { piece.inputs == inputs }
+}
+
 // Whether the pieces are all made from these inputs, and cover every key once, in order.
 pub fn is_whole(pieces: [Piece], inputs: [File]) -> Bool {
+  claim result == make_up_merge(pieces, inputs)
   claim if result {
     every piece in pieces { piece.inputs == inputs }
   }
@@ -111,10 +136,7 @@ pub fn is_whole(pieces: [Piece], inputs: [File]) -> Bool {
 pub fn Order.size(self) -> Int { @inputs.sum(file => within(file.run, @range).size) }
 
 pub fn Order.carry_out(self) -> Piece {
-  claim result.inputs == @inputs and result.range == @range and result.snapshots == @snapshots
-  claim every marker in result.dropped_markers, file in @other_files {
-    not may_hold_older(file, marker)
-  }
+  claim result.follows(self)
 
   visible = without_hidden(gather(@inputs, @range), @snapshots)
   Piece {

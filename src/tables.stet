@@ -138,6 +138,8 @@ pub fn Table.has_all(self, inputs: [File]) -> Bool { inputs.all(input => @files.
 
 // Judges a merge by the table as it is now, and takes nothing on trust from when it was planned.
 pub fn Table.misfit(self, inputs: [File], pieces: [Piece]) -> Misfit? {
+  claim (result is none) == @fits(inputs, pieces)
+
   if not @has_all(inputs) { return :inputs_replaced }
   if not merges.is_whole(pieces, inputs) { return :incomplete }
   if not pieces.all(piece => @allows_for_snapshots(piece)) { return :snapshot_missed }
@@ -158,6 +160,21 @@ fn Table.needs_dropped_marker(self, piece: Piece) -> Bool {
     not piece.inputs.has(file)
       and piece.dropped_markers.any(marker => merges.may_hold_older(file.run.summary, marker))
   })
+}
+
+// The piece's inputs are current, and it has kept all that the snapshots and the other files need.
+pub spec fn Table.suits(self, piece: Piece) -> Bool {
+  (every input in piece.inputs { @files.has(input) })
+    and (every snapshot in @snapshots, input in piece.inputs {
+      piece.snapshots.has(snapshot) or input.run.summary.newest <= snapshot
+    })
+    and every file in @files, marker in piece.dropped_markers {
+      piece.inputs.has(file) or not merges.may_hold_older(file.run.summary, marker)
+    }
+}
+
+pub spec fn Table.fits(self, inputs: [File], pieces: [Piece]) -> Bool {
+  merges.make_up_merge(pieces, inputs) and every piece in pieces { @suits(piece) }
 }
 
 pub spec fn Table.is_reader(self, as_of: Sequence) -> Bool {
@@ -182,6 +199,9 @@ pub spec fn same_contents(before: Table, after: Table) -> Bool {
 
 // Replaces the inputs with the outputs of all of the pieces, which go in the given level.
 pub fn Table.install(edit self, inputs: [File], pieces: [Piece], level: Size) fails Misfit {
+  // A merge that fits is never rejected.
+  claim succeeds == (old self).fits(inputs, pieces)
+
   // No answer changes for a current reader or an open snapshot.
   claim same_answers(old self, self) and @memory == old @memory
 
