@@ -56,6 +56,7 @@ fn run(scenario: Scenario) -> (Cluster, List<Event>) {
   }
 
   expect_no_answer_from_replaced_helper(story)
+  expect_no_needless_rejection(story)
   (cluster, story)
 }
 
@@ -70,6 +71,22 @@ fn expect_no_answer_from_replaced_helper(story: [Event]) {
         _ = holders.swap_remove((Int(id), ticket.merge, ticket.part))
       :owner(id, :installed(merge)) => for part, worker in merge.workers {
         expect holders.get((Int(id), merge.merge, part)) == worker
+      }
+      else => {}
+    }
+  }
+}
+
+// A merge is only rejected because another one was installed while it was under way.
+fn expect_no_needless_rejection(story: [Event]) {
+  var undisturbed = Set<(Int, Int)>()
+  for event in story {
+    match event {
+      :owner(id, :planned(plan)) => undisturbed.add((Int(id), plan.merge))
+      :owner(id, :installed(_)) => undisturbed.retain(((owner, _)) => owner != Int(id))
+      :owner(id, :merge_rejected(merge, misfit)) => {
+        expect misfit is :inputs_replaced | :marker_needed
+        expect not undisturbed.has((Int(id), merge))
       }
       else => {}
     }

@@ -45,6 +45,11 @@ pub type Owner {
     tables.same_answers(old @db, @db)
   }
 
+  // Customers never spoil a merge that's under way, however much they write.
+  claim every method except [receive, tick, take_answer, finish, part] {
+    tables.spoils_no_merge(old @db, @db)
+  }
+
 pub fn Owner.new(id: OwnerId, has_helpers: Bool) -> Owner {
   claim every key: Key, as_of: Sequence { result.db.get(key, as_of) is none }
 
@@ -256,6 +261,13 @@ fn Owner.choose_worker(self, job: Job, part: Part, now: Tick) -> Worker? {
 }
 
 fn order_for(db: Table, inputs: [File], range: KeyRange) -> Order {
+  claim result.inputs == inputs and result.range == range
+
+  // The order leaves out nothing that the table will ask about on return.
+  claim every piece: Piece {
+    if db.has_all(inputs) and piece.follows(result) { db.suits(piece) }
+  }
+
   nearby =
     plans.overlapping(db.files, inputs).filter(file => not inputs.any(input => input.id == file.id))
   Order {

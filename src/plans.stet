@@ -1,6 +1,7 @@
 // Choosing which files to merge, and dividing a large merge by key range. A bad choice here can
 // waste time but can't change an answer, since the table checks every merge as it's installed.
 import ./merges { KeyRange, all_keys }
+import ./runs { Key }
 import ./tables { File }
 
 // Level 0 is merged once it has this many files, since a read has to search all of them.
@@ -30,6 +31,11 @@ pub fn backlog(files: [File]) -> Int {
 
 // Returns the shallowest merge that's due and needs none of the reserved files.
 pub fn choose(files: [File], reserved: Set<Int>) -> Plan? {
+  claim if result is some(plan) { merges.divides_all_keys(plan.ranges) }
+  claim if result is some(plan) {
+    every input in plan.inputs { files.has(input) }
+  }
+
   for level in 0..level_count(files) {
     free = files.filter(file => file.level == level and not reserved.has(file.id))
     if excess(free, level) == 0 { continue }
@@ -80,6 +86,8 @@ pub fn overlapping(files: [File], group: [File]) -> List<File> {
 
 // Cuts the keys into ranges that hold about the same number of the inputs' entries.
 fn divide(inputs: [File]) -> List<KeyRange> {
+  claim merges.divides_all_keys(result)
+
   samples = inputs.flat_map(file => sample_keys(file)).sorted()
   part_count = entry_count(inputs) / part_entries
 
@@ -97,8 +105,8 @@ fn divide(inputs: [File]) -> List<KeyRange> {
   ranges + [KeyRange { ..all_keys, from }]
 }
 
-fn sample_keys(file: File) -> List<Int> {
-  var keys = List<Int>()
+fn sample_keys(file: File) -> List<Key> {
+  var keys = List<Key>()
   for at in 0..file.run.entries.size by sample_spacing { keys.push(file.run.entries[at].key) }
   keys
 }

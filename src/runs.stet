@@ -45,11 +45,12 @@ pub type Run { pub readonly summary: Summary, pub readonly entries: Frozen<List<
   claim every entry in @entries.value {
     @summary.covers(entry.key) and @summary.oldest <= entry.sequence <= @summary.newest
   }
+  claim any entry in @entries.value { entry.sequence == @summary.newest }
 
 pub fn Run.new(take entries: List<Entry>) -> Run {
   require entries.size > 0
   claim every entry: Entry { result.entries.has(entry) == (old entries).has(entry) }
-  claim any entry in result.entries.value { entry.sequence == result.summary.newest }
+  claim any entry in result.entries.value { entry.sequence == result.summary.oldest }
 
   sort_in_file_order(edit entries)
   var oldest = entries[0].sequence, newest = entries[0].sequence

@@ -23,6 +23,9 @@ pub type Table {
   claim @flushed <= @latest
   claim every snapshot in @snapshots { snapshot <= @latest }
   claim every file in @files { file.id < @next_file_id }
+  claim every a in @files, b in @files {
+    if a.id == b.id { a == b }
+  }
   claim every entry in @memory { @flushed < entry.sequence <= @latest }
   claim every entry: Entry {
     if in_files(@files, entry) { entry.sequence <= @flushed }
@@ -35,6 +38,9 @@ pub type Table {
   claim every a: Entry, b: Entry {
     if in_files(@files, a) and in_files(@files, b) and a.sequence == b.sequence { a == b }
   }
+
+  // Only another merge can spoil one that's under way.
+  claim every method except [install] { spoils_no_merge(old self, self) }
 
 pub fn Table.new() -> Table {
   claim every key: Key, as_of: Sequence { result.get(key, as_of) is none }
@@ -110,6 +116,10 @@ pub fn Table.open_snapshot(edit self) -> Sequence {
   claim result == @latest
   claim identical(self, Table { ..old self, snapshots: old @snapshots + [result] })
 
+  prove every file in @files { file.run.summary.newest <= @latest } by {
+    prove every entry in file.run.entries.value { in_files(@files, entry) }
+  }
+
   @snapshots.push(@latest)
   @latest
 }
@@ -175,6 +185,12 @@ pub spec fn Table.suits(self, piece: Piece) -> Bool {
 
 pub spec fn Table.fits(self, inputs: [File], pieces: [Piece]) -> Bool {
   merges.make_up_merge(pieces, inputs) and every piece in pieces { @suits(piece) }
+}
+
+pub spec fn spoils_no_merge(before: Table, after: Table) -> Bool {
+  every piece: Piece {
+    if before.suits(piece) { after.suits(piece) }
+  }
 }
 
 pub spec fn Table.is_reader(self, as_of: Sequence) -> Bool {
