@@ -1,7 +1,7 @@
 // An owner's record of a merge that's under way.
 import ./events { Installed }
 import ./merges { Piece }
-import ./messages { Tick }
+import ./messages { Tick, Ticket }
 import ./parts { Part }
 import ./plans { Plan }
 import ./tables { File }
@@ -25,6 +25,8 @@ pub data Job {
 }
 
 pub fn Job.new(id: Int, take plan: Plan, now: Tick) -> Job {
+  claim result.id == id and result.keeps_to(old plan)
+
   Job {
     id,
     inputs: plan.inputs,
@@ -32,6 +34,17 @@ pub fn Job.new(id: Int, take plan: Plan, now: Tick) -> Job {
     planned_at: now,
     parts: plan.ranges.map(range => Part(range)),
   }
+}
+
+pub spec fn Job.keeps_to(self, plan: Plan) -> Bool {
+  @inputs == plan.inputs
+    and @output_level == plan.output_level
+    and @parts.size == plan.ranges.size
+    and every at in 0..@parts.size { @parts[at].range == plan.ranges[at] }
+}
+
+pub spec fn Job.is_named_by(self, ticket: Ticket) -> Bool {
+  @id == ticket.merge and ticket.part < @parts.size
 }
 
 pub fn Job.is_finished(self) -> Bool { @parts.all(part => part.state is :done(_, _)) }

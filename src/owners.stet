@@ -1,5 +1,7 @@
 // The rules that an owner follows: it takes writes, plans merges, sees that their parts get done
 // and installs the results.
+part owner_terms
+
 import ./events { OwnerEvent, Planned, Unwanted }
 import ./jobs { Job }
 import ./merges { KeyRange, Order, Piece }
@@ -8,7 +10,7 @@ import ./parts { Part, Worker }
 import ./runs { Key, Sequence }
 import ./tables { File, Table }
 import ./work { Work }
-import ./plans
+import ./plans { Plan }
 
 pub const memory_entries = 256
 const file_entries = 256
@@ -40,6 +42,29 @@ pub type Owner {
   jobs: List<Job> = [],
   merges_planned: Int = 0,
 }
+  // No two merges have the same number.
+  claim every job in @jobs { job.id <= @merges_planned }
+  claim every i in 0..@jobs.size, j in 0..i { @jobs[j].id < @jobs[i].id }
+
+  // A ticket names the same work and the same worker for good, and once it ends it stays ended.
+  claim every method except [part] {
+    every merge: Int, plan: Plan {
+      if (old self).keeps_to(merge, plan) { @keeps_to(merge, plan) }
+    }
+  }
+
+  claim every method except [part] {
+    every ticket: Ticket, worker: Worker {
+      if (old self).is_closed_to_others(ticket, worker) { @is_closed_to_others(ticket, worker) }
+    }
+  }
+
+  claim every method except [part] {
+    every ticket: Ticket {
+      if (old self).has_ended(ticket) { @has_ended(ticket) }
+    }
+  }
+
   // Only a customer's own request changes what any reader is told. (`part` just lends a part.)
   claim every method except [write, open_snapshot, close_snapshot, part] {
     tables.same_answers(old @db, @db)
@@ -114,6 +139,8 @@ pub fn Owner.receive(edit self, helper: HelperId, report: Report, now: Tick, edi
     identical(self, old self)
   }
 
+  claim if report is :done(ticket, _) and (old self).has_ended(ticket) { identical(self, old self) }
+
   match report {
     :idle => @offers[helper] = now
     :busy(ticket) => {
@@ -140,10 +167,6 @@ pub fn Owner.tick(edit self, now: Tick, edit outbox: Outbox) {
   @release_overdue_merges(now, edit outbox)
   @abandon_outdated_merges(edit outbox)
   @hand_out_parts(now, edit outbox)
-}
-
-spec fn Owner.is_waiting_for(self, ticket: Ticket) -> Bool {
-  @part(ticket) is some(part) and part.is_live(ticket.attempt)
 }
 
 // Returns none if the ticket's merge is over.

@@ -22,12 +22,24 @@ pub type Part {
     }
   }
 
+  // An attempt never passes from one worker to another.
+  claim every method {
+    every attempt: Size, worker: Worker {
+      if (old self).is_closed_to_others(attempt, worker) { @is_closed_to_others(attempt, worker) }
+    }
+  }
+
 pub fn Part.new(range: KeyRange) -> Part { Part { range } }
 
 pub fn Part.is_live(self, attempt: Size) -> Bool { @state is :leased(_) and attempt == @attempts }
 
-spec fn Part.has_ended(self, attempt: Size) -> Bool {
+pub spec fn Part.has_ended(self, attempt: Size) -> Bool {
   attempt <= @attempts and not @is_live(attempt)
+}
+
+pub spec fn Part.is_closed_to_others(self, attempt: Size, worker: Worker) -> Bool {
+  @has_ended(attempt)
+    or (attempt == @attempts and @state is :leased(lease) and lease.worker == worker)
 }
 
 // Returns the number of the new attempt.
