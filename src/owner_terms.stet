@@ -1,6 +1,13 @@
 // The terms that an owner's claims are written in. None of this runs.
 part of owners
 
+// The attempt has been started, or else its merge is over and it never will be.
+spec fn Owner.has_given_out(self, ticket: Ticket) -> Bool {
+  ticket.merge <= @merges_planned and every job in @jobs {
+    if job.is_named_by(ticket) { ticket.attempt <= job.parts[ticket.part].attempts }
+  }
+}
+
 // The attempt has its part now.
 spec fn Owner.is_waiting_for(self, ticket: Ticket) -> Bool {
   any job in @jobs {
@@ -29,4 +36,75 @@ spec fn Owner.keeps_to(self, merge: Int, plan: Plan) -> Bool {
   merge <= @merges_planned and every job in @jobs {
     if job.id == merge { job.keeps_to(plan) }
   }
+}
+
+// The worker has the ticket, the order is for just the part that it names, and the order's result
+// would suit the table.
+spec fn Owner.has_placed(self, worker: Worker, ticket: Ticket, order: Order) -> Bool {
+  opaque
+
+  @is_closed_to_others(ticket, worker)
+    and (any job in @jobs {
+      job.is_named_by(ticket)
+        and job.parts[ticket.part].is_live(ticket.attempt)
+        and order.inputs == job.inputs
+        and order.range == job.parts[ticket.part].range
+    })
+    and every piece: Piece {
+      if @db.has_all(order.inputs) and piece.follows(order) { @db.suits(piece) }
+    }
+}
+
+// Each new message is a sound order with a ticket that hadn't been used, and so is any new work of
+// the owner's own.
+spec fn gave_out_only_new_orders(
+  before: Owner,
+  after: Owner,
+  sent_before: [Message],
+  sent: [Message],
+) -> Bool {
+  (every message in sent {
+    sent_before.has(message)
+      or (message is :to_helper(helper, owner, ticket, order)
+        and owner == after.id
+        and not before.has_given_out(ticket)
+        and after.has_placed(:helper(helper), ticket, order))
+  })
+    and if after.own_work is some(work) {
+      (before.own_work is some(earlier)
+          and earlier.ticket == work.ticket
+          and earlier.order == work.order)
+        or (not before.has_given_out(work.ticket)
+          and after.has_placed(:owner, work.ticket, work.order))
+    }
+}
+
+// Each attempt that's newly reported as lost has ended.
+spec fn Owner.has_ended_lost(self, told_before: [OwnerEvent], told: [OwnerEvent]) -> Bool {
+  every event in told {
+    if event is :helper_lost(ticket, _) { told_before.has(event) or @has_ended(ticket) }
+  }
+}
+
+spec fn keeps_orders(before: Owner, after: Owner) -> Bool {
+  before.id == after.id and every worker: Worker, ticket: Ticket, order: Order {
+    if before.has_placed(worker, ticket, order) { after.has_placed(worker, ticket, order) }
+  }
+}
+
+proof fn orders_add_up(
+  a: Owner,
+  b: Owner,
+  c: Owner,
+  sent_a: [Message],
+  sent_b: [Message],
+  sent_c: [Message],
+) {
+  require gave_out_only_new_orders(a, b, sent_a, sent_b)
+  require gave_out_only_new_orders(b, c, sent_b, sent_c) and keeps_orders(b, c)
+  require every ticket: Ticket {
+    if a.has_given_out(ticket) { b.has_given_out(ticket) }
+  }
+
+  claim gave_out_only_new_orders(a, c, sent_a, sent_c)
 }

@@ -61,6 +61,12 @@ pub type Owner {
 
   claim every method except [part] {
     every ticket: Ticket {
+      if (old self).has_given_out(ticket) { @has_given_out(ticket) }
+    }
+  }
+
+  claim every method except [part] {
+    every ticket: Ticket {
       if (old self).has_ended(ticket) { @has_ended(ticket) }
     }
   }
@@ -156,6 +162,12 @@ pub fn Owner.receive(edit self, helper: HelperId, report: Report, now: Tick, edi
 }
 
 pub fn Owner.tick(edit self, now: Tick, edit outbox: Outbox) {
+  // Each order is for the part that its ticket names, and no ticket is given out again.
+  claim gave_out_only_new_orders(old self, self, old outbox.messages, outbox.messages)
+
+  // A helper that's reported as lost really has been given up.
+  claim @has_ended_lost(old outbox.events, outbox.events)
+
   if edit @own_work is some(work) and work.advance() is some(piece) {
     ticket = work.ticket
     @own_work = none
@@ -187,6 +199,9 @@ fn Owner.update_pause(edit self, now: Tick, edit outbox: Outbox) {
 }
 
 fn Owner.plan_merges(edit self, now: Tick, edit outbox: Outbox) {
+  claim outbox.messages == old outbox.messages and @own_work == old @own_work
+  claim @has_ended_lost(old outbox.events, outbox.events)
+
   while plans.choose(@db.files, @reserved_files()) is some(plan) {
     @merges_planned += 1
     outbox.events.push(:planned(Planned {
@@ -210,6 +225,9 @@ fn Owner.reserved_files(self) -> Set<Int> {
 }
 
 fn Owner.replace_silent_helpers(edit self, now: Tick, edit outbox: Outbox) {
+  claim outbox.messages == old outbox.messages and @own_work == old @own_work
+  claim @has_ended_lost(old outbox.events, outbox.events)
+
   for edit job in @jobs {
     for number, edit part in job.parts {
       if part.state is :leased(lease)
@@ -224,6 +242,9 @@ fn Owner.replace_silent_helpers(edit self, now: Tick, edit outbox: Outbox) {
 }
 
 fn Owner.release_overdue_merges(edit self, now: Tick, edit outbox: Outbox) {
+  claim outbox.messages == old outbox.messages and @own_work == old @own_work
+  claim @has_ended_lost(old outbox.events, outbox.events)
+
   var released_any = false
   for edit job in @jobs {
     if job.standing is :reserving and job.has_stuck_helper(now) {
@@ -237,6 +258,9 @@ fn Owner.release_overdue_merges(edit self, now: Tick, edit outbox: Outbox) {
 }
 
 fn Owner.abandon_outdated_merges(edit self, edit outbox: Outbox) {
+  claim outbox.messages == old outbox.messages and (@own_work is none or @own_work == old @own_work)
+  claim @has_ended_lost(old outbox.events, outbox.events)
+
   while @jobs.find_where(job => job.should_be_abandoned()) is some(at) {
     id = @jobs.remove(at).id
     if @own_work?.ticket.merge == id { @own_work = none }
@@ -246,27 +270,46 @@ fn Owner.abandon_outdated_merges(edit self, edit outbox: Outbox) {
 
 // The oldest merge goes first.
 fn Owner.hand_out_parts(edit self, now: Tick, edit outbox: Outbox) {
+  claim @has_ended_lost(old outbox.events, outbox.events)
+  claim gave_out_only_new_orders(old self, self, old outbox.messages, outbox.messages)
+
   for at in 0..@jobs.size {
+    invariant gave_out_only_new_orders(old self, self, old outbox.messages, outbox.messages)
+
     for number in 0..@jobs[at].parts.size {
+      invariant gave_out_only_new_orders(old self, self, old outbox.messages, outbox.messages)
+
       if @jobs[at].parts[number].state is not :waiting { continue }
       worker = @choose_worker(@jobs[at], @jobs[at].parts[number], now) else continue
+      spec before = self
+      spec sent_before = outbox.messages
+      @hand_out(at, number, worker, now, edit outbox)
+      proof orders_add_up(old self, before, self, old outbox.messages, sent_before, outbox.messages)
+    }
+  }
+}
 
-      edit job = @jobs[at]
-      ticket = Ticket {
-        merge: job.id,
-        part: number,
-        attempt: job.parts[number].assign(worker, now),
-      }
+fn Owner.hand_out(
+  edit self,
+  at: Size,
+  number: Size,
+  worker: Worker,
+  now: Tick,
+  edit outbox: Outbox,
+) {
+  claim @has_ended_lost(old outbox.events, outbox.events)
+  claim gave_out_only_new_orders(old self, self, old outbox.messages, outbox.messages)
+  claim keeps_orders(old self, self)
 
-      order = order_for(@db, job.inputs, job.parts[number].range)
-      outbox.events.push(:assigned(ticket, worker))
-      match worker {
-        :owner => @own_work = Work(ticket, order)
-        :helper(helper) => {
-          _ = @offers.swap_remove(helper)
-          outbox.messages.push(:to_helper(helper, @id, ticket, order))
-        }
-      }
+  edit job = @jobs[at]
+  ticket = Ticket { merge: job.id, part: number, attempt: job.parts[number].assign(worker, now) }
+  order = order_for(@db, job.inputs, job.parts[number].range)
+  outbox.events.push(:assigned(ticket, worker))
+  match worker {
+    :owner => @own_work = Work(ticket, order)
+    :helper(helper) => {
+      _ = @offers.swap_remove(helper)
+      outbox.messages.push(:to_helper(helper, @id, ticket, order))
     }
   }
 }
@@ -310,6 +353,8 @@ fn Owner.take_answer(
   now: Tick,
   edit outbox: Outbox,
 ) {
+  claim outbox.messages == old outbox.messages and @own_work == old @own_work
+  claim @has_ended_lost(old outbox.events, outbox.events)
   claim if not (old self).is_waiting_for(ticket) { identical(self, old self) }
 
   at = @jobs.find_where(job => job.id == ticket.merge) else {
@@ -328,6 +373,9 @@ fn Owner.take_answer(
 }
 
 fn Owner.finish(edit self, job: Job, now: Tick, edit outbox: Outbox) {
+  claim outbox.messages == old outbox.messages and @own_work == old @own_work
+  claim @has_ended_lost(old outbox.events, outbox.events)
+
   event: OwnerEvent = {
     @db.install(job.inputs, job.pieces(), job.output_level)
     OwnerEvent.installed(job.outcome())
