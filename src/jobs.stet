@@ -47,6 +47,18 @@ pub spec fn Job.is_named_by(self, ticket: Ticket) -> Bool {
   @id == ticket.merge and ticket.part < @parts.size
 }
 
+// The ticket's attempt is live, and all of the other parts are done.
+pub spec fn Job.awaits_only(self, ticket: Ticket) -> Bool {
+  @is_named_by(ticket)
+    and @parts[ticket.part].is_live(ticket.attempt)
+    and every at in 0..@parts.size { at == ticket.part or @parts[at].state is :done(_, _) }
+}
+
+// The answer that each part has kept, with `last` for the part that has none.
+pub spec fn Job.pieces_with(self, last: Piece) -> [Piece] {
+  @parts.map(part => if part.state is :done(_, piece) { piece } else { last })
+}
+
 pub fn Job.is_finished(self) -> Bool { @parts.all(part => part.state is :done(_, _)) }
 
 pub fn Job.has_stuck_helper(self, now: Tick) -> Bool {
@@ -63,6 +75,11 @@ pub fn Job.should_be_abandoned(self) -> Bool {
 }
 
 pub fn Job.pieces(self) -> List<Piece> {
+  claim if @is_finished() {
+    result.size == @parts.size
+      and every at in 0..@parts.size { @parts[at].state is :done(_, piece) and result[at] == piece }
+  }
+
   @parts.filter_map(part => if part.state is :done(_, piece) { piece } else { none })
 }
 

@@ -86,6 +86,33 @@ spec fn Owner.has_ended_lost(self, told_before: [OwnerEvent], told: [OwnerEvent]
   }
 }
 
+// If this is the last answer that a merge was waiting for, the table judges the whole merge. Any
+// other answer leaves the table alone.
+spec fn Owner.leads_to(self, ticket: Ticket, piece: Piece, after: Table) -> Bool {
+  if @jobs.first_where(job => job.awaits_only(ticket)) is some(job) {
+    is_judged(@db, after, job.inputs, job.pieces_with(piece), job.output_level)
+  } else {
+    after == @db
+  }
+}
+
+// A merge that fits is installed whole, and any other changes nothing.
+spec fn is_judged(
+  before: Table,
+  after: Table,
+  inputs: [File],
+  pieces: [Piece],
+  level: Size,
+) -> Bool {
+  opaque
+
+  if before.fits(inputs, pieces) {
+    tables.is_replaced(before.files, after.files, inputs, pieces, level)
+  } else {
+    after == before
+  }
+}
+
 spec fn keeps_orders(before: Owner, after: Owner) -> Bool {
   before.id == after.id and every worker: Worker, ticket: Ticket, order: Order {
     if before.has_placed(worker, ticket, order) { after.has_placed(worker, ticket, order) }

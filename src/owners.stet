@@ -76,6 +76,18 @@ pub type Owner {
     tables.same_answers(old @db, @db)
   }
 
+  // The files change only by a flush, or when the last answer to a merge comes in.
+  claim every method except [
+    write,
+    open_snapshot,
+    close_snapshot,
+    receive,
+    tick,
+    take_answer,
+    finish,
+    part,
+  ] { @db == old @db }
+
   // Customers never spoil a merge that's under way, however much they write.
   claim every method except [receive, tick, take_answer, finish, part] {
     tables.spoils_no_merge(old @db, @db)
@@ -113,6 +125,8 @@ pub fn Owner.write(edit self, key: Key, value: Int?, now: Tick, edit outbox: Out
     }
   }
 
+  claim tables.is_at_most_flushed(old @db.files, @db.files)
+
   @db.write(key, value)
   if @db.memory.size < memory_entries { return }
   @db.flush()
@@ -140,6 +154,12 @@ pub fn Owner.close_snapshot(edit self, snapshot: Sequence) {
 }
 
 pub fn Owner.receive(edit self, helper: HelperId, report: Report, now: Tick, edit outbox: Outbox) {
+  claim if report is :done(ticket, piece) {
+    (old self).leads_to(ticket, piece, @db)
+  } else {
+    @db == old @db
+  }
+
   // An answer is used only if it's from the attempt that has its part now.
   claim if report is :done(ticket, _) and not (old self).is_waiting_for(ticket) {
     identical(self, old self)
@@ -162,6 +182,15 @@ pub fn Owner.receive(edit self, helper: HelperId, report: Report, now: Tick, edi
 }
 
 pub fn Owner.tick(edit self, now: Tick, edit outbox: Outbox) {
+  // The owner's own result is treated like any helper's, and time alone changes no file.
+  claim if old @own_work is some(work) and work.ticks_left <= 1 {
+    any piece: Piece {
+      piece.follows(work.order) and (old self).leads_to(work.ticket, piece, @db)
+    }
+  } else {
+    @db == old @db
+  }
+
   // Each order is for the part that its ticket names, and no ticket is given out again.
   claim gave_out_only_new_orders(old self, self, old outbox.messages, outbox.messages)
 
@@ -356,6 +385,7 @@ fn Owner.take_answer(
   claim outbox.messages == old outbox.messages and @own_work == old @own_work
   claim @has_ended_lost(old outbox.events, outbox.events)
   claim if not (old self).is_waiting_for(ticket) { identical(self, old self) }
+  claim (old self).leads_to(ticket, piece, @db)
 
   at = @jobs.find_where(job => job.id == ticket.merge) else {
     outbox.events.push(:answer_rejected(ticket, worker, :merge_is_over))
@@ -373,6 +403,7 @@ fn Owner.take_answer(
 }
 
 fn Owner.finish(edit self, job: Job, now: Tick, edit outbox: Outbox) {
+  claim is_judged(old @db, @db, job.inputs, job.pieces(), job.output_level)
   claim outbox.messages == old outbox.messages and @own_work == old @own_work
   claim @has_ended_lost(old outbox.events, outbox.events)
 

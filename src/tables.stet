@@ -104,6 +104,7 @@ pub fn Table.write(edit self, key: Key, value: Int?) {
 // Moves the writes that are in memory to a new file in level 0.
 pub fn Table.flush(edit self) {
   claim @latest == old @latest and @snapshots == old @snapshots and @memory.is_empty()
+  claim is_at_most_flushed(old @files, @files)
   claim every key: Key, as_of: Sequence { @get(key, as_of) == (old self).get(key, as_of) }
 
   if @memory.is_empty() { return }
@@ -213,6 +214,30 @@ pub spec fn same_contents(before: Table, after: Table) -> Bool {
     and every key: Key, as_of: Sequence { after.get(key, as_of) == before.get(key, as_of) }
 }
 
+// All of the inputs were there and are gone. The other files stay, and after them come the outputs
+// of all of the pieces, in the given level.
+pub spec fn is_replaced(
+  before: [File],
+  after: [File],
+  inputs: [File],
+  pieces: [Piece],
+  level: Size,
+) -> Bool {
+  kept = before.filter(file => not inputs.has(file))
+  (every input in inputs { before.has(input) and not after.has(input) })
+    and kept.is_prefix_of(after)
+    and after[kept.size..].map(file => file.run) == pieces.flat_map(piece => piece.outputs)
+    and every file in after[kept.size..] { file.level == level }
+}
+
+// There's at most one more file, in level 0, and the rest are as they were.
+pub spec fn is_at_most_flushed(before: [File], after: [File]) -> Bool {
+  after == before
+    or (after.size == before.size + 1
+      and before.is_prefix_of(after)
+      and after[before.size].level == 0)
+}
+
 // Replaces the inputs with the outputs of all of the pieces, which go in the given level.
 pub fn Table.install(edit self, inputs: [File], pieces: [Piece], level: Size) fails Misfit {
   // A merge that fits is never rejected.
@@ -230,15 +255,7 @@ pub fn Table.install(edit self, inputs: [File], pieces: [Piece], level: Size) fa
 
   // The inputs are replaced all at once or not at all, and only if they are all still current.
   claim if fails { identical(self, old self) }
-  claim if succeeds {
-    every input in inputs { (old @files).has(input) and not @files.has(input) }
-  }
-
-  claim if succeeds {
-    @files.map(file => file.run)
-      == (old @files).filter(file => not inputs.has(file)).map(file => file.run)
-        + pieces.flat_map(piece => piece.outputs)
-  }
+  claim if succeeds { is_replaced(old @files, @files, inputs, pieces, level) }
 
   if @misfit(inputs, pieces) is some(misfit) { fail misfit }
 
