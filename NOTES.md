@@ -31,8 +31,8 @@
 - An owner takes a part back after hearing nothing of it for more than 20 ticks. So a lost order or
   a lost answer costs the same as a crash, and the part is done again.
 - An owner does a part itself if no helper is idle 150 ticks after the merge was planned, or if none
-  is idle while writers are paused. It also does one that has been taken back 3 times, and every
-  part if there are no helpers.
+  is idle while writers are paused. It also does one that has been taken back 3 times after a
+  silence, one that has been sent out 50 times in all, and every part if there are no helpers.
 - A merge reserves its inputs until one helper has had a part of it for more than 120 ticks. After
   that another merge may use them, and the first to finish is installed. The other is rejected when
   its last part returns, or abandoned if it has a part that nobody is working on.

@@ -152,6 +152,18 @@ test "the owner keeps a part that has lost three helpers" {
   expect owner.own_work?.ticket == Ticket { merge: 1, part: 0, attempt: 4 }
 }
 
+test "the owner keeps a part that has been turned down fifty times" {
+  var owner = with_merge_due(), outbox = Outbox {}
+  for _ in 0..50 {
+    sent = owner.must_use(1, 0, edit outbox)
+    expect sent.ticket.part == 0
+    owner.receive(sent.helper, :busy(sent.ticket), 0, edit outbox)
+  }
+
+  expect owner.must_use(1, 0, edit outbox).ticket.part == 1
+  expect owner.own_work?.ticket == Ticket { merge: 1, part: 0, attempt: 51 }
+}
+
 // Merge 1 has one part done and one with a helper that hangs, so merge 2 has the same inputs.
 fn race(edit outbox: Outbox) -> (Owner, Sent) {
   var owner = with_merge_due()
@@ -230,4 +242,38 @@ test "an owner carries on with its own part when it abandons another merge" {
 
   owner.tick(141, edit outbox)
   expect outbox.events.last() == :abandoned(1) and owner.own_work?.ticket == own
+}
+
+// What a helper does with every order that it's sent.
+type Habit = answers | ignores | refuses | hangs
+
+// Runs the owner for a tick, among helpers that reply at once. Each offers itself unless it's hung.
+fn Owner.tick_among(edit self, habits: [Habit], edit hung: Map<HelperId, Ticket>, now: Tick) {
+  var outbox = Outbox {}
+  for id in 0..habits.size {
+    report: Report = if hung.get(HelperId(id)) is some(ticket) { :working(ticket) } else { :idle }
+    @receive(HelperId(id), report, now, edit outbox)
+  }
+
+  @tick(now, edit outbox)
+  for message in outbox.messages.take() {
+    :to_helper(helper, _, ticket, order) = message else panic("an owner only sends orders")
+    match habits[Int(helper)] {
+      :answers => @answer(Sent { helper, ticket, order }, now, edit outbox)
+      :ignores => {}
+      :refuses => @receive(helper, :busy(ticket), now, edit outbox)
+      :hangs => hung[helper] = ticket
+    }
+  }
+}
+
+// A simulated fault ends within 400 ticks, but these helpers never change their ways.
+test "writers are resumed and the backlog clears, whatever three helpers keep doing" {
+  habits = [each(Habit.all), each(Habit.all), each(Habit.all)]
+  var owner = with_merge_due(), outbox = Outbox {}, hung = Map<HelperId, Ticket>()
+  owner.fill(4, 0, edit outbox)
+  expect owner.paused_since == 0
+
+  for now in 0..1000 { owner.tick_among(habits, edit hung, now) }
+  expect owner.paused_since is none and plans.backlog(owner.db.files) == 0
 }
