@@ -113,6 +113,17 @@ spec fn is_judged(
   }
 }
 
+spec fn Owner.is_paused_just_if_crowded(self) -> Bool {
+  (@paused_since is not none) == (@db.files.count(file => file.level == 0) >= level_0_pause_files)
+}
+
+// Any work that the owner is doing is for an attempt that's still live.
+spec fn Owner.wants_own_work(self) -> Bool {
+  if @own_work is some(work) {
+    @is_waiting_for(work.ticket) and @is_closed_to_others(work.ticket, :owner)
+  }
+}
+
 spec fn keeps_orders(before: Owner, after: Owner) -> Bool {
   before.id == after.id and every worker: Worker, ticket: Ticket, order: Order {
     if before.has_placed(worker, ticket, order) { after.has_placed(worker, ticket, order) }

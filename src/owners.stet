@@ -49,6 +49,14 @@ pub type Owner {
   claim every job in @jobs { job.id <= @merges_planned }
   claim every i in 0..@jobs.size, j in 0..i { @jobs[j].id < @jobs[i].id }
 
+  // Every merge's parts make up the whole of it.
+  claim every job in @jobs { merges.divides_all_keys(job.parts.map(part => part.range)) }
+
+  // Writers are paused while level 0 is crowded, and at no other time.
+  claim every method except [part] {
+    if (old self).is_paused_just_if_crowded() { @is_paused_just_if_crowded() }
+  }
+
   // A ticket names the same work and the same worker for good, and once it ends it stays ended.
   claim every method except [part] {
     every merge: Int, plan: Plan {
@@ -98,6 +106,7 @@ pub type Owner {
 
 pub fn Owner.new(id: OwnerId, has_helpers: Bool) -> Owner {
   claim every key: Key, as_of: Sequence { result.db.get(key, as_of) is none }
+  claim result.is_paused_just_if_crowded()
 
   Owner { id, has_helpers }
 }
@@ -197,6 +206,9 @@ pub fn Owner.tick(edit self, now: Tick, edit outbox: Outbox) {
   // Each order is for the part that its ticket names, and no ticket is given out again.
   claim gave_out_only_new_orders(old self, self, old outbox.messages, outbox.messages)
 
+  // It stops work on its own part of a merge that it abandons.
+  claim if (old self).wants_own_work() { @wants_own_work() }
+
   // A helper that's reported as lost really has been given up.
   claim @has_ended_lost(old outbox.events, outbox.events)
 
@@ -231,6 +243,7 @@ fn Owner.update_pause(edit self, now: Tick, edit outbox: Outbox) {
 }
 
 fn Owner.plan_merges(edit self, now: Tick, edit outbox: Outbox) {
+  claim if (old self).wants_own_work() { @wants_own_work() }
   claim outbox.messages == old outbox.messages and @own_work == old @own_work
   claim @has_ended_lost(old outbox.events, outbox.events)
 
@@ -257,6 +270,7 @@ fn Owner.reserved_files(self) -> Set<Int> {
 }
 
 fn Owner.replace_silent_helpers(edit self, now: Tick, edit outbox: Outbox) {
+  claim if (old self).wants_own_work() { @wants_own_work() }
   claim outbox.messages == old outbox.messages and @own_work == old @own_work
   claim @has_ended_lost(old outbox.events, outbox.events)
 
@@ -274,6 +288,7 @@ fn Owner.replace_silent_helpers(edit self, now: Tick, edit outbox: Outbox) {
 }
 
 fn Owner.release_overdue_merges(edit self, now: Tick, edit outbox: Outbox) {
+  claim if (old self).wants_own_work() { @wants_own_work() }
   claim outbox.messages == old outbox.messages and @own_work == old @own_work
   claim @has_ended_lost(old outbox.events, outbox.events)
 
@@ -290,6 +305,7 @@ fn Owner.release_overdue_merges(edit self, now: Tick, edit outbox: Outbox) {
 }
 
 fn Owner.abandon_outdated_merges(edit self, edit outbox: Outbox) {
+  claim if (old self).wants_own_work() { @wants_own_work() }
   claim outbox.messages == old outbox.messages and (@own_work is none or @own_work == old @own_work)
   claim @has_ended_lost(old outbox.events, outbox.events)
 
@@ -302,6 +318,7 @@ fn Owner.abandon_outdated_merges(edit self, edit outbox: Outbox) {
 
 // The oldest merge goes first.
 fn Owner.hand_out_parts(edit self, now: Tick, edit outbox: Outbox) {
+  claim if (old self).wants_own_work() { @wants_own_work() }
   claim @has_ended_lost(old outbox.events, outbox.events)
   claim gave_out_only_new_orders(old self, self, old outbox.messages, outbox.messages)
 
@@ -329,6 +346,7 @@ fn Owner.hand_out(
   now: Tick,
   edit outbox: Outbox,
 ) {
+  claim if (old self).wants_own_work() { @wants_own_work() }
   claim @has_ended_lost(old outbox.events, outbox.events)
   claim gave_out_only_new_orders(old self, self, old outbox.messages, outbox.messages)
   claim keeps_orders(old self, self)
