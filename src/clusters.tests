@@ -46,6 +46,11 @@ fn run(scenario: Scenario) -> (Cluster, List<Event>) {
       if event is :owner(id, :paused) { expect_good_shape(cluster.sites[Int(id)].owner.db) }
       story.push(event)
     }
+
+    // An owner with nothing under way has nothing due, so it's never left paused and idle.
+    for site in cluster.sites {
+      if site.owner.is_settled() { expect plans.backlog(site.owner.db.files) == 0 }
+    }
   }
 
   cluster.check_all()

@@ -31,6 +31,28 @@ test "an owner with no helpers merges by itself, and has less time for writes me
   })
 }
 
+test "an install counts the markers that all of its parts dropped" {
+  var owner = Owner(OwnerId(0), false), outbox = Outbox {}
+  owner.fill(3, 0, edit outbox)
+  for key in 0..256 { owner.write(key, none, 0, edit outbox) }
+  for now in 0..=42 { owner.tick(now, edit outbox) }
+  expect outbox.events.last()
+    is :installed(events.Installed { markers_dropped: 256, files_out: 0, .. })
+}
+
+// With one key, 12 files make a single part, which takes 123 ticks.
+test "a merge isn't overdue while the owner itself is working on it" {
+  var owner = Owner(OwnerId(0), false), outbox = Outbox {}
+  for _ in 0..12 {
+    for _ in 0..256 { owner.db.write(0, 1) }
+    owner.db.flush()
+  }
+
+  owner.plan_merges(0, edit outbox)
+  for now in 0..=123 { owner.tick(now, edit outbox) }
+  expect outbox.events is [:planned(_), :assigned(_, :owner), :installed(_)]
+}
+
 test "writers are paused from the eighth file in level 0 until a merge makes room" {
   var owner = Owner(OwnerId(0), false), outbox = Outbox {}
   owner.fill(7, 0, edit outbox)
@@ -89,7 +111,8 @@ test "a silent helper is replaced, and its late answer is rejected" {
 
   stand_in = owner.must_use(3, 21, edit outbox)
   expect stand_in.ticket == Ticket { ..silent.ticket, attempt: 2 }
-  expect outbox.events.count(event => event is :helper_lost(_, _)) == 1
+  expect outbox.events.filter(event => event is :helper_lost(_, _))
+    == [:helper_lost(silent.ticket, silent.helper)]
 
   owner.answer(steady, 22, edit outbox)
   owner.answer(silent, 23, edit outbox)
@@ -112,6 +135,14 @@ test "a repeated answer is rejected, before and after the merge is installed" {
   expect owner.levels() == [1, 1]
 }
 
+test "a replaced helper's answer isn't called a repeat once its stand-in has answered" {
+  var owner = with_merge_due(), outbox = Outbox {}
+  silent = owner.must_use(1, 0, edit outbox)
+  owner.answer(owner.must_use(2, 21, edit outbox), 22, edit outbox)
+  owner.answer(silent, 23, edit outbox)
+  expect outbox.events.last() == :answer_rejected(silent.ticket, :helper(silent.helper), :replaced)
+}
+
 test "a part that a busy helper turns down goes to the next" {
   var owner = with_merge_due(), outbox = Outbox {}
   first = owner.must_use(1, 0, edit outbox)
@@ -124,6 +155,27 @@ test "an old offer isn't taken up" {
   owner.receive(HelperId(1), :idle, 0, edit outbox)
   owner.fill(4, 11, edit outbox)
   owner.tick(11, edit outbox)
+  expect outbox.messages.is_empty()
+}
+
+test "an offer lasts ten ticks, and the newest is taken first" {
+  var owner = with_merge_due(), outbox = Outbox {}
+  for (helper, now) in [(1, 0), (2, 10)] {
+    owner.receive(HelperId(helper), :idle, now, edit outbox)
+  }
+
+  owner.tick(10, edit outbox)
+  expect outbox.messages is [:to_helper(first, _, _, _), :to_helper(second, _, _, _)]
+    and Int(first) == 2
+    and Int(second) == 1
+}
+
+test "a helper that's busy or working has withdrawn its offer" {
+  var owner = with_merge_due(), outbox = Outbox {}
+  long_over = Ticket { merge: 0, part: 0, attempt: 1 }
+  owner.receive(HelperId(1), :idle, 0, edit outbox)
+  owner.receive(HelperId(1), each(Report.busy(long_over), :working(long_over)), 0, edit outbox)
+  owner.tick(0, edit outbox)
   expect outbox.messages.is_empty()
 }
 
@@ -200,6 +252,14 @@ test "an overdue merge is installed if it still comes first, and its rival is ab
   expect outbox.events.last() is :installed(events.Installed { merge: 1, .. })
   expect owner.offer(4, 122, edit outbox) is none
   expect outbox.events.last() == :abandoned(2) and owner.is_settled()
+}
+
+test "the oldest merge gets the next helper" {
+  var outbox = Outbox {}
+  var (owner, hung) = race(edit outbox)
+  expect owner.must_use(3, 121, edit outbox).ticket.merge == 2
+  owner.receive(hung.helper, :busy(hung.ticket), 122, edit outbox)
+  expect owner.must_use(4, 122, edit outbox).ticket == Ticket { ..hung.ticket, attempt: 2 }
 }
 
 test "an outdated merge is abandoned when its last helper goes silent" {

@@ -47,6 +47,12 @@ test "a full level sends down its oldest file that's free to go" {
   expect chosen_ids(files, [3]) is none
 }
 
+test "each level's share is four times the last" {
+  (level, entries) = each((1, 2048), (2, 8192), (3, 32_768))
+  expect backlog([span(1, level, 0, entries)]) == 0
+  expect backlog([span(1, level, 0, entries + 1)]) == 1
+}
+
 test "level 0 waits while level 1 has more than twice its share" {
   level_0 = crowded_level_0().filter(file => file.level == 0)
   expect chosen_ids(level_0 + [span(1, 1, 0, 4096)], []) == [5, 6, 7, 8, 1]
