@@ -171,6 +171,34 @@ test "the same scenario gives the same run, and another seed a different one" {
   expect run(usual).1 != run(Scenario { ..usual, seed: 2 }).1
 }
 
+test "each owner has its own writes, and each helper its own troubles" {
+  (cluster, story) =
+    run(Scenario { ..usual, write_ticks: 300, risks: Risks { crashes: 100, stalls: 0 } })
+  expect cluster.sites[0].owner.db.memory != cluster.sites[1].owner.db.memory
+
+  first_outages = List.filled_by(4, helper => {
+    story
+      .filter_map(event => if event is :helper(id, trouble) and Int(id) == helper {
+        trouble.until - trouble.from
+      } else {
+        none
+      })
+      .first()
+  })
+
+  expect not first_outages.has(none) and Set.of(first_outages).size == 4
+}
+
+test "another seed loses other messages, even with nothing else to vary" {
+  idle = Scenario {
+    ..usual,
+    workload: Workload { ..usual.workload, writes_per_tick: 0 },
+    conditions: Conditions { ..usual.conditions, loss: 50 },
+  }
+
+  expect run(idle).0.network.lost != run(Scenario { ..idle, seed: 2 }).0.network.lost
+}
+
 test "a seed ends with the same data, whatever the helpers do" {
   busy = Scenario {
     ..usual,

@@ -40,3 +40,33 @@ test "a wrong answer is noticed, by a current reader and by a snapshot" {
   customers.check_all(Table())
   expect customers.counts.wrong_answers == 50 + 100
 }
+
+test "writes are spread over all of the keys, and as many delete as were asked to" {
+  (customers, _) = serve(Workload { ..workload, keys: 4_000_000_000 }, 250)
+  written = customers.history.keys()
+  for quarter in 0..4 {
+    expect 420 < written.count(key => key / 1_000_000_000 == quarter) < 580
+  }
+
+  expect 340 < customers.history.count((_, writes) => writes[0].value is none) < 460
+}
+
+// Just one of the 50 keys is wrong, so about 1 read in 50 should find it.
+test "the read in each tick can find a wrong answer at any key" {
+  var (customers, owner) = serve(Workload { ..workload, snapshots: 0 }, 100)
+  var outbox = Outbox {}
+  owner.write(each(0, 25, 49), -1, 100, edit outbox)
+  for now in 100..2100 { customers.tick(edit owner, now, edit outbox) }
+  expect 20 < customers.counts.wrong_answers < 60
+}
+
+test "a snapshot is replaced within 600 ticks" {
+  var (customers, owner) = serve(Workload { ..workload, snapshots: 100 }, 1)
+  var outbox = Outbox {}
+  customers.bring_writes()
+  for now in 1..=500 { customers.tick(edit owner, now, edit outbox) }
+  expect owner.db.snapshots.has(8)
+
+  for now in 501..=600 { customers.tick(edit owner, now, edit outbox) }
+  expect owner.db.snapshots == List.filled(100, 16)
+}

@@ -4,16 +4,17 @@ import ./samples { file, put }
 
 data Story { trouble: Trouble?, reports: List<(Tick, Report)> }
 
-// Gives a machine 7 ticks of work at tick 0, and watches it for longer than any fault lasts.
-fn story(risks: Risks, seed: Int) -> Story {
+// This is 7 ticks of work.
+fn delivery() -> Delivery {
   input = file(1, 0, List.filled_by(150, at => put(at, at + 1)))
   order = Order { inputs: [input], range: all_keys, snapshots: [], other_files: [], file_size: 100 }
+  Delivery { owner: OwnerId(0), ticket: Ticket { merge: 1, part: 0, attempt: 1 }, order }
+}
+
+// Gives a machine its work at tick 0, and watches it for longer than any fault lasts.
+fn story(risks: Risks, seed: Int) -> Story {
   var machine = Machine(HelperId(0), 1, risks, random.new(seed))
-  machine.deliver(Delivery {
-    owner: OwnerId(0),
-    ticket: Ticket { merge: 1, part: 0, attempt: 1 },
-    order,
-  })
+  machine.deliver(delivery())
 
   var seen = Story { trouble: none, reports: [] }
   for now in 0..500 {
@@ -52,4 +53,26 @@ test "a stalled helper answers late, and is silent meanwhile only if it's frozen
   stall = seen.trouble else panic("it always stalls")
   expect seen.answered_at() == 7 + stall.until - stall.from
   expect seen.is_silent_during(stall) == (stall.fault is :freeze)
+}
+
+test "a fault lasts 30 to 400 ticks, and half of the stalls are silent" {
+  var rng = random.new(1), troubles = List<Trouble>()
+  for _ in 0..10_000 {
+    troubles.push(draw_trouble(edit rng, Risks { crashes: 0, stalls: 100 }, 0, 7) else continue)
+  }
+
+  lengths = troubles.map(trouble => trouble.until - trouble.from)
+  expect troubles.size == 10_000 and lengths.min() == 30 and lengths.max() == 400
+  expect 4800 < troubles.count(trouble => trouble.fault is :freeze) < 5200
+}
+
+test "an order that arrives during a crash is lost, and one during a stall is kept" {
+  fault = each(Fault.all)
+  var machine = Machine(HelperId(0), 1, Risks { crashes: 0, stalls: 0 }, random.new(1))
+  machine.trouble = Trouble { fault, from: 0, until: 30 }
+  machine.deliver(delivery())
+
+  var outbox = List<Message>()
+  for now in 0..50 { _ = machine.tick(now, edit outbox) }
+  expect outbox.any(message => message is :to_owner(_, _, :done(_, _))) == (fault != :crash)
 }

@@ -81,6 +81,14 @@ test "the timeline is short and ends with the last tick, however long the run" w
   })
 }
 
+// Three files of 256 random keys each cover nearly all of the keys, but not key 0.
+test "files/read samples the whole range of --keys" with scenarios {
+  with_tool(() => {
+    rows = table_rows(run_command("-q --ticks 200 --keys 1000000").stdout, "backlog")
+    expect rows.last() is some(row) and row[5].to_float() is some(files) and 2.8 < files <= 3.0
+  })
+}
+
 test "--quiet prints just the tables" with scenarios {
   with_tool(() => {
     quiet = run_command("--quiet").stdout

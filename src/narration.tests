@@ -29,3 +29,18 @@ test "an install says what went in and what came out" {
   expect installed(merge)
     == "installed merge 7 in level 2: 2 parts (1 by itself), 5 -> 3 files, 900 -> 700 entries, 1 marker dropped"
 }
+
+test "every other event names its merge, part and helper" {
+  expect owner_event(:assigned(ticket, :owner)) == "gave merge 7 part 2 to itself"
+  expect owner_event(:helper_lost(ticket, HelperId(2)))
+    == "took merge 7 part 2 back from helper 3, having heard nothing of it"
+  expect owner_event(:overdue(7)) == "released the inputs of merge 7, which is overdue"
+  expect owner_event(:abandoned(7)) == "abandoned merge 7: another merge has replaced its inputs"
+}
+
+test "a stall says what kind it is, and when it ends" {
+  expect helper_trouble(Trouble { fault: :freeze, from: 9, until: 50 })
+    == "stalled in silence until tick 50"
+  expect helper_trouble(Trouble { fault: :hang, from: 9, until: 50 })
+    == "stalled until tick 50, but still sends heartbeats"
+}
