@@ -49,10 +49,10 @@ proof fn answer_is_kept(
 
   nothing_is_added(before.files, after.files, inputs, pieces)
   if before.find(key, as_of) is some(newest) and not after.holds(newest) {
-    prove in_files(inputs, newest)
     if pieces.first_where(piece => piece.range.has(key)) is some(piece) {
-      prove not in_runs(piece.outputs, newest)
       newest_is_not_hidden(before, piece, newest, as_of)
+
+      // The entry is gone, so it was a marker that this piece dropped.
       prove piece.dropped_markers.has(newest)
       prove every entry: Entry {
         if entry.key == key and in_pieces(pieces, entry) { in_runs(piece.outputs, entry) }
@@ -64,6 +64,7 @@ proof fn answer_is_kept(
         }
       }
 
+      // So nothing older is left for the reader to find.
       prove every entry: Entry {
         if entry.key == key and after.holds(entry) { entry.sequence > newest.sequence }
       }

@@ -120,8 +120,6 @@ pub fn is_whole(pieces: [Piece], inputs: [File]) -> Bool {
       }
     }
 
-    invariant every i in 0..at { pieces[i].range.to <= next_key }
-
     if piece.inputs != inputs or piece.range.from != next_key or piece.range.to < next_key {
       return false
     }

@@ -323,11 +323,7 @@ fn Owner.hand_out_parts(edit self, now: Tick, edit outbox: Outbox) {
   claim gave_out_only_new_orders(old self, self, old outbox.messages, outbox.messages)
 
   for at in 0..@jobs.size {
-    invariant gave_out_only_new_orders(old self, self, old outbox.messages, outbox.messages)
-
     for number in 0..@jobs[at].parts.size {
-      invariant gave_out_only_new_orders(old self, self, old outbox.messages, outbox.messages)
-
       if @jobs[at].parts[number].state is not :waiting { continue }
       worker = @choose_worker(@jobs[at], @jobs[at].parts[number], now) else continue
       spec before = self

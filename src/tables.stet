@@ -117,9 +117,7 @@ pub fn Table.open_snapshot(edit self) -> Sequence {
   claim result == @latest
   claim identical(self, Table { ..old self, snapshots: old @snapshots + [result] })
 
-  prove every file in @files { file.run.summary.newest <= @latest } by {
-    prove every entry in file.run.entries.value { in_files(@files, entry) }
-  }
+  prove every file in @files { file.run.summary.newest <= @latest }
 
   @snapshots.push(@latest)
   @latest
