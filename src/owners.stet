@@ -137,7 +137,9 @@ pub fn Owner.write(edit self, key: Key, value: Int?, now: Tick, edit outbox: Out
     }
   }
 
+  // It may flush and plan merges, but only `tick` gives out their parts.
   claim tables.is_at_most_flushed(old @db.files, @db.files)
+  claim outbox.messages == old outbox.messages and @own_work == old @own_work
 
   @db.write(key, value)
   if @db.memory.size < memory_entries { return }
@@ -166,6 +168,10 @@ pub fn Owner.close_snapshot(edit self, snapshot: Sequence) {
 }
 
 pub fn Owner.receive(edit self, helper: HelperId, report: Report, now: Tick, edit outbox: Outbox) {
+  // Only `tick` gives out parts.
+  claim outbox.messages == old outbox.messages and @own_work == old @own_work
+
+  // The table changes only if this is the last answer to a merge that fits, and then it does.
   claim if report is :done(ticket, piece) {
     (old self).leads_to(ticket, piece, @db)
   } else {
