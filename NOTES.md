@@ -5,6 +5,8 @@
 - Helpers stall, crash and answer late, but are taken not to lie. An owner checks that a result
   fits its table, and doesn't redo the merge to check the entries in it.
 - The spec doesn't say whether a late answer may be used if it would still fit. It's rejected.
+- The spec doesn't say how long an owner should go on asking helpers that turn out to be busy. Rule 6
+  needs some limit, and it's 50 attempts at a part.
 
 ## Rules that must always hold
 1. A read finds the last thing that was written to its key, as of now or as of its snapshot.

@@ -35,35 +35,64 @@ The exit code is 2 for a bad option. It's 1 if a simulated customer got a wrong 
 be a bug. A run of 1.6 million writes over a million keys takes about 20 seconds.
 
 ## What's proved
-For every table, and every choice of files to merge:
-- A read gives the last write to its key as of now or as of its snapshot, and a flush changes no
-  answer.
-- Installing a merge changes no answer for a current reader or an open snapshot. Nor does anything
-  else that an owner does when a message arrives or time passes.
+These hold of each owner, for any table, any choice of files to merge, and any order in which
+writes, messages and ticks arrive.
+
+**Reads**
+- A read gives the last write to its key, as of now or as of its snapshot. Closing a snapshot leaves
+  every other one open.
+- Nothing else that an owner does changes an answer for a current reader or an open snapshot. That
+  includes a flush and an install.
 - If an install drops a deletion marker that any of those readers relies on, no older value of that
   key is left in the table.
-- An install succeeds only if all of its inputs are still in the table. It then removes exactly
-  those, and adds the outputs of all of its parts. A rejected one changes nothing.
-- Once an attempt at a part has been given up, that part never accepts its answer. An owner is left
-  unchanged by any answer but the one from the part's current attempt.
 
-These rest on a result being made by the real merge code, which its type ensures here. A helper that
-forged one isn't simulated.
+**Installs**
+- An owner's files change in just two ways: a write adds one file to level 0, or the last answer to
+  a merge installs the whole of it. That needs all of its inputs to be still in the table. It
+  removes exactly those, and adds the outputs of all of its parts. A rejected merge changes no file.
+- A merge that fits is installed as soon as its last answer arrives. It fits if its inputs are
+  current, its parts cover every key once, and it allowed for every open snapshot and for every file
+  that might need a marker which it dropped.
+- A merge's parts do cover every key once, and an order allows for all of those snapshots and files.
+  No write, flush or snapshot that comes later makes its result stop fitting. Only an install can.
+
+**Helpers that are replaced**
+- A ticket is given to just one worker, with the order for the part that it names. It never comes to
+  name other work or another worker, and isn't given out again later.
+- Once an attempt has answered or been taken back, or its merge is over, it stays ended. An answer
+  with that ticket leaves the owner unchanged.
+- An owner stops work on its own part of a merge that it abandons.
+
+**Pauses**
+- Writers are paused just while level 0 has too many files.
+
+### Where the proofs stop
+- They're about one owner, and about calls that return. The helpers, the network and the loop that
+  joins them are only tested, including that a helper answers with its own ticket and that order's
+  result. An owner knows an answer by its ticket, and not by its sender.
+- They rest on a result being made by the real merge code, which its type ensures here. A helper
+  that forged one isn't simulated.
+- They don't say that a merge is ever planned, or that an answer ever arrives.
 
 ## What's only tested
-- That a merge which fits is accepted, and that it does remove hidden entries and spent markers.
-- The choice and division of merges, and when helpers are replaced and writers are paused.
-- That every write is taken and the backlog clears, even if no helper or message ever works.
-- The network, the faults, the report, and that a seed repeats its run.
+- That every write is taken and the backlog clears, even if no message ever arrives, or if helpers
+  ignore, refuse or hang on every order.
+- That in a whole cluster, a merge is only rejected after another has been installed.
+- That a merge does remove hidden entries and spent markers.
+- The choice of merges, the sizes of their parts, who is given each, and when helpers are replaced.
+- The network, the faults, the customers, and that a seed repeats its run.
+- The options, the exit code, and the events and numbers that are printed.
 
-Every run also checks the customers' reads against their own record of what they wrote: one key in
-each tick, and every key at the end.
+## What's checked as it runs
+Every run checks the customers' reads against their own record of what they wrote: one key in each
+tick, and every key that was written at the end. It would panic on a write while writers are paused,
+on closing a snapshot that isn't open, or on a ticket for a part that its merge doesn't have.
 
 ## Where things are in src/
 | | |
 |-|-|
 | The data | runs, tables, merges, install_proof |
-| An owner's rules | owners, jobs, parts, plans |
+| An owner's rules | owners, owner_terms, jobs, parts, plans |
 | A helper's rules | helpers, work |
 | What nodes say | messages, events |
 | The simulated world | clusters, network, machines, customers |
