@@ -57,6 +57,11 @@ pub type Owner {
     if (old self).is_paused_just_if_crowded() { @is_paused_just_if_crowded() }
   }
 
+  // It never goes on working at a part that's no longer wanted, such as one of an abandoned merge.
+  claim every method except [receive, take_answer, part] {
+    if (old self).wants_own_work() { @wants_own_work() }
+  }
+
   // A ticket names the same work and the same worker for good, and once it ends it stays ended.
   claim every method except [part] {
     every merge: Int, plan: Plan {
@@ -106,7 +111,7 @@ pub type Owner {
 
 pub fn Owner.new(id: OwnerId, has_helpers: Bool) -> Owner {
   claim every key: Key, as_of: Sequence { result.db.get(key, as_of) is none }
-  claim result.is_paused_just_if_crowded()
+  claim result.is_paused_just_if_crowded() and result.wants_own_work()
 
   Owner { id, has_helpers }
 }
@@ -171,6 +176,11 @@ pub fn Owner.receive(edit self, helper: HelperId, report: Report, now: Tick, edi
   // Only `tick` gives out parts.
   claim outbox.messages == old outbox.messages and @own_work == old @own_work
 
+  // Its own work is still wanted, unless a helper has used a ticket that was never sent out.
+  claim if (old self).wants_own_work() and not @wants_own_work() {
+    report is :busy(ticket) | :done(ticket, _) and @own_work?.ticket == ticket
+  }
+
   // The table changes only if this is the last answer to a merge that fits, and then it does.
   claim if report is :done(ticket, piece) {
     (old self).leads_to(ticket, piece, @db)
@@ -212,9 +222,6 @@ pub fn Owner.tick(edit self, now: Tick, edit outbox: Outbox) {
   // Each order is for the part that its ticket names, and no ticket is given out again.
   claim gave_out_only_new_orders(old self, self, old outbox.messages, outbox.messages)
 
-  // It stops work on its own part of a merge that it abandons.
-  claim if (old self).wants_own_work() { @wants_own_work() }
-
   // A helper that's reported as lost really has been given up.
   claim @has_ended_lost(old outbox.events, outbox.events)
 
@@ -249,7 +256,6 @@ fn Owner.update_pause(edit self, now: Tick, edit outbox: Outbox) {
 }
 
 fn Owner.plan_merges(edit self, now: Tick, edit outbox: Outbox) {
-  claim if (old self).wants_own_work() { @wants_own_work() }
   claim outbox.messages == old outbox.messages and @own_work == old @own_work
   claim @has_ended_lost(old outbox.events, outbox.events)
 
@@ -276,7 +282,6 @@ fn Owner.reserved_files(self) -> Set<Int> {
 }
 
 fn Owner.replace_silent_helpers(edit self, now: Tick, edit outbox: Outbox) {
-  claim if (old self).wants_own_work() { @wants_own_work() }
   claim outbox.messages == old outbox.messages and @own_work == old @own_work
   claim @has_ended_lost(old outbox.events, outbox.events)
 
@@ -294,7 +299,6 @@ fn Owner.replace_silent_helpers(edit self, now: Tick, edit outbox: Outbox) {
 }
 
 fn Owner.release_overdue_merges(edit self, now: Tick, edit outbox: Outbox) {
-  claim if (old self).wants_own_work() { @wants_own_work() }
   claim outbox.messages == old outbox.messages and @own_work == old @own_work
   claim @has_ended_lost(old outbox.events, outbox.events)
 
@@ -311,7 +315,6 @@ fn Owner.release_overdue_merges(edit self, now: Tick, edit outbox: Outbox) {
 }
 
 fn Owner.abandon_outdated_merges(edit self, edit outbox: Outbox) {
-  claim if (old self).wants_own_work() { @wants_own_work() }
   claim outbox.messages == old outbox.messages and (@own_work is none or @own_work == old @own_work)
   claim @has_ended_lost(old outbox.events, outbox.events)
 
@@ -324,7 +327,6 @@ fn Owner.abandon_outdated_merges(edit self, edit outbox: Outbox) {
 
 // The oldest merge goes first.
 fn Owner.hand_out_parts(edit self, now: Tick, edit outbox: Outbox) {
-  claim if (old self).wants_own_work() { @wants_own_work() }
   claim @has_ended_lost(old outbox.events, outbox.events)
   claim gave_out_only_new_orders(old self, self, old outbox.messages, outbox.messages)
 
@@ -348,7 +350,6 @@ fn Owner.hand_out(
   now: Tick,
   edit outbox: Outbox,
 ) {
-  claim if (old self).wants_own_work() { @wants_own_work() }
   claim @has_ended_lost(old outbox.events, outbox.events)
   claim gave_out_only_new_orders(old self, self, old outbox.messages, outbox.messages)
   claim keeps_orders(old self, self)
@@ -410,6 +411,7 @@ fn Owner.take_answer(
   claim @has_ended_lost(old outbox.events, outbox.events)
   claim if not (old self).is_waiting_for(ticket) { identical(self, old self) }
   claim (old self).leads_to(ticket, piece, @db)
+  claim if (old self).wants_own_work() and @own_work?.ticket != ticket { @wants_own_work() }
 
   at = @jobs.find_where(job => job.id == ticket.merge) else {
     outbox.events.push(:answer_rejected(ticket, worker, :merge_is_over))
