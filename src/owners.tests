@@ -337,3 +337,16 @@ test "writers are resumed and the backlog clears, whatever three helpers keep do
   for now in 0..1000 { owner.tick_among(habits, edit hung, now) }
   expect owner.paused_since is none and plans.backlog(owner.db.files) == 0
 }
+
+// The helper is sound, and offers itself again after each part. It's the network that's at fault.
+test "writers are resumed even if every answer is lost and old heartbeats keep arriving" {
+  var owner = with_merge_due(), outbox = Outbox {}, heartbeats = List<Report>()
+  owner.fill(4, 0, edit outbox)
+
+  for now in 0..2000 {
+    for report in heartbeats { owner.receive(HelperId(1), report, now, edit outbox) }
+    if owner.offer(1, now, edit outbox) is some(sent) { heartbeats.push(:working(sent.ticket)) }
+  }
+
+  expect owner.paused_since is none and plans.backlog(owner.db.files) == 0
+}
