@@ -350,3 +350,53 @@ test "writers are resumed even if every answer is lost and old heartbeats keep a
 
   expect owner.paused_since is none and plans.backlog(owner.db.files) == 0
 }
+
+// What becomes of one order: its heartbeats arrive for a while, and then it ends in some way.
+data Fate { ticks: FateTicks, ending: Ending }
+type FateTicks = Int where 0 <= it <= 200
+type Ending = answer | refusal | silence | more_heartbeats
+type Fates = List<Fate> where it.size > 0
+
+data Pending { sent: Sent, ends_at: Tick, ending: Ending }
+
+// Tells the owner what it hears of the order in this tick. Returns false once there's no more.
+fn Owner.hear_of(edit self, pending: Pending, now: Tick, edit outbox: Outbox) -> Bool {
+  Sent { helper, ticket, .. } = pending.sent
+  if now < pending.ends_at or pending.ending is :more_heartbeats {
+    if now % heartbeat_ticks == 0 { @receive(helper, :working(ticket), now, edit outbox) }
+    return true
+  }
+
+  if pending.ending is :answer { @answer(pending.sent, now, edit outbox) }
+  if pending.ending is :refusal { @receive(helper, :busy(ticket), now, edit outbox) }
+  false
+}
+
+// The helpers never run out, and the orders meet the fates in turn, for ever. The writes are all to
+// different keys, and there are enough to need merges out of level 1 as well.
+test "every write is taken and the backlog clears, whatever becomes of each order" (fates: Fates) {
+  set_time_limit(120s)
+  write_count = 20 * memory_entries
+  var owner = Owner(OwnerId(0), true), pending = List<Pending>()
+  var now = 0, orders_sent = 0, last_install = 0
+  while owner.db.latest < write_count or plans.backlog(owner.db.files) > 0 {
+    var outbox = Outbox {}
+    while owner.db.latest < write_count and owner.paused_since is none {
+      owner.write(owner.db.latest * 31 % write_count, 1, now, edit outbox)
+    }
+
+    pending.retain(order => owner.hear_of(order, now, edit outbox))
+    if owner.offer(orders_sent, now, edit outbox) is some(sent) {
+      Fate { ticks, ending } = fates[orders_sent % fates.size]
+      pending.push(Pending { sent, ends_at: now + ticks, ending })
+      orders_sent += 1
+    }
+
+    // The longest fair wait is for 50 attempts at a part, which each last just under 120 ticks.
+    if outbox.events.any(event => event is :installed(_)) { last_install = now }
+    expect now - last_install < 7000
+    now += 1
+  }
+
+  expect owner.paused_since is none
+}
