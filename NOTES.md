@@ -5,8 +5,9 @@
 - Helpers stall, crash and answer late, but are taken not to lie. An owner checks that a result
   fits its table, and doesn't redo the merge to check the entries in it.
 - The spec doesn't say whether a late answer may be used if it would still fit. It's rejected.
-- The spec doesn't say how long an owner should go on asking helpers that turn out to be busy. Rule 6
-  needs some limit, and it's 50 attempts at a part.
+- The spec doesn't say how long an owner should go on asking helpers that turn out to be busy, or
+  that hang. Rule 6 needs some limits, and they're 50 attempts at a part and 3 overdue tries at a
+  merge.
 
 ## Rules that must always hold
 1. A read finds the last thing that was written to its key, as of now or as of its snapshot.
@@ -38,6 +39,8 @@
 - A merge reserves its inputs until one helper has had a part of it for more than 120 ticks. After
   that another merge may use them, and the first to finish is installed. The other is rejected when
   its last part returns, or abandoned if it has a part that nobody is working on.
+- An owner does a whole merge itself if 3 earlier merges that move some of the same files to the same
+  level are overdue.
 - Whether another file may hold an older value is judged by its key range and its oldest entry,
   without reading it. So a marker is sometimes kept, or a merge rejected and planned again, when
   there was no such value. A marker that's kept waits for its file's next merge.

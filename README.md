@@ -75,8 +75,8 @@ writes, messages and ticks arrive.
 - They don't say that a merge is ever planned, or that an answer ever arrives.
 
 ## What's only tested
-- That every write is taken and the backlog clears, even if no message ever arrives, or if helpers
-  ignore, refuse or hang on every order.
+- That every write is taken and the backlog clears, even if no message ever arrives, or if any
+  number of helpers ignore, refuse or hang on every order.
 - That in a whole cluster, a merge is only rejected after another has been installed.
 - That a merge does remove hidden entries and spent markers.
 - The choice of merges, the sizes of their parts, who is given each, and when helpers are replaced.

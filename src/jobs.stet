@@ -69,6 +69,14 @@ pub fn Job.has_stuck_helper(self, now: Tick) -> Bool {
   })
 }
 
+// Whether the other merge is an overdue try at moving some of the same files to the same level.
+pub fn Job.stands_in_for(self, earlier: Job) -> Bool {
+  earlier.id < @id
+    and earlier.standing is :overdue
+    and earlier.output_level == @output_level
+    and earlier.inputs.any(theirs => @inputs.any(ours => ours.id == theirs.id))
+}
+
 // An outdated merge whose parts are all out is left for the table to reject when they return.
 pub fn Job.should_be_abandoned(self) -> Bool {
   @standing is :outdated and @parts.any(part => part.state is :waiting)

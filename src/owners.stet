@@ -33,6 +33,9 @@ const max_helpers_lost = 3
 // Being turned down is quick and common, but without a limit it could go on for ever.
 const max_helpers_asked = 50
 
+// So could planning a merge again each time that it's overdue, since its parts start afresh.
+const max_overdue_tries = 3
+
 pub data Outbox { messages: List<Message> = [], events: List<OwnerEvent> = [] }
 
 pub type Owner {
@@ -370,8 +373,10 @@ fn Owner.hand_out(
 // Merging takes time from customers, so the owner is the last resort. But once they're paused it
 // has nothing better to do. Of the offers, the newest is the likeliest to be still open.
 fn Owner.choose_worker(self, job: Job, part: Part, now: Tick) -> Worker? {
-  helpers_may_try =
-    @has_helpers and part.helpers_lost < max_helpers_lost and part.attempts < max_helpers_asked
+  helpers_may_try = @has_helpers
+    and part.helpers_lost < max_helpers_lost
+    and part.attempts < max_helpers_asked
+    and @jobs.count(earlier => job.stands_in_for(earlier)) < max_overdue_tries
   if helpers_may_try and @offers.entry_list().max_by(offer => offer.value) is some(offer) {
     return :helper(offer.key)
   }

@@ -216,6 +216,24 @@ test "the owner keeps a part that has been turned down fifty times" {
   expect owner.own_work?.ticket == Ticket { merge: 1, part: 0, attempt: 51 }
 }
 
+test "the owner keeps a merge that has been overdue three times" {
+  var owner = with_merge_due(), outbox = Outbox {}, hung = Map<HelperId, Ticket>()
+  for now in 0..=3 * 121 {
+    owner.tick_among(List.filled(10, Habit.hangs), edit hung, now)
+  }
+
+  expect hung.values().map(ticket => ticket.merge) == [1, 1, 2, 2, 3, 3]
+  expect owner.own_work?.ticket == Ticket { merge: 4, part: 0, attempt: 1 }
+
+  // It's only that merge. Once it's installed, the next one goes to the helpers again.
+  for now in 364..=405 {
+    owner.tick_among(List.filled(10, Habit.hangs), edit hung, now)
+  }
+
+  owner.fill(4, 406, edit outbox)
+  expect owner.must_use(10, 406, edit outbox).ticket.merge == 5
+}
+
 // Merge 1 has one part done and one with a helper that hangs, so merge 2 has the same inputs.
 fn race(edit outbox: Outbox) -> (Owner, Sent) {
   var owner = with_merge_due()
