@@ -122,6 +122,18 @@ test "a merge is rejected if it dropped a marker that another file needs" {
   expect db.get(1, db.latest) is none
 }
 
+// This takes a moment. If each read looked at every file, it would go far past a test's limit.
+test "a table of 100,000 files can be read back" {
+  var db = Table()
+  for key in 0..100_000 { db.write(key, key) }
+  db.flush()
+  inputs = copy db.files
+  db.install(inputs, [Order { ..db.order(inputs), file_size: 1 }.carry_out()], 1)
+
+  expect db.files.size == 100_000
+  for key in 0..100_000 { expect db.get(key, db.latest) == key }
+}
+
 type FewKeys = Int where 0 <= it < 4
 
 type Step =
