@@ -91,7 +91,7 @@ on closing a snapshot that isn't open, or on a ticket for a part that its merge 
 ## Where things are in src/
 | | |
 |-|-|
-| The data | runs, tables, merges, install_proof |
+| The data | runs, tables, shelves, merges, install_proof |
 | An owner's rules | owners, owner_terms, jobs, parts, plans |
 | A helper's rules | helpers, work |
 | What nodes say | messages, events |

@@ -3,6 +3,7 @@ part install_proof
 
 import ./merges { Piece, in_runs }
 import ./runs { Entry, Key, Run, Sequence }
+import ./shelves { Shelves }
 
 // Flushes make files in level 0, and merges move their entries to deeper levels. Levels only guide
 // the choice of merges. A read goes by sequence numbers, so no choice can make it wrong.
@@ -19,7 +20,9 @@ pub type Table {
   pub readonly latest: Sequence = 0,
   flushed: Sequence = 0,  // The last write that has left memory.
   next_file_id: Int = 1,
+  shelves: Shelves = Shelves(),  // The same files, arranged for reads.
 }
+  claim every file: File { @shelves.has(file) == @files.has(file) }
   claim @flushed <= @latest
   claim every snapshot in @snapshots { snapshot <= @latest }
   claim every file in @files { file.id < @next_file_id }
@@ -66,7 +69,19 @@ pub fn Table.find(self, key: Key, as_of: Sequence) -> Entry? {
     if entry.is_visible(key, as_of) { newest = newer(newest, entry) }
   }
 
-  for file in @files {
+  candidates = @shelves.covering(key)
+  prove every entry: Entry {
+    if entry.key == key and in_files(@files, entry) { in_files(candidates, entry) }
+  }
+
+  for at, file in candidates {
+    invariant every entry: Entry {
+      if (@memory.has(entry) or in_files(candidates[..at], entry))
+          and entry.is_visible(key, as_of) {
+        newest is some(found) and entry.sequence <= found.sequence
+      }
+    }
+
     if file.run.find(key, as_of) is some(entry) { newest = newer(newest, entry) }
   }
 
@@ -81,9 +96,7 @@ fn newer(so_far: Entry?, entry: Entry) -> Entry {
 pub fn Table.get(self, key: Key, as_of: Sequence) -> Int? { (try @find(key, as_of)).value }
 
 // How many files a read of this key has to search. Merging is meant to keep this small.
-pub fn Table.read_cost(self, key: Key) -> Size {
-  @files.count(file => file.run.summary.covers(key))
-}
+pub fn Table.read_cost(self, key: Key) -> Size { @shelves.covering(key).size }
 
 // Sets a key's value, or deletes the key if the value is none.
 pub fn Table.write(edit self, key: Key, value: Int?) {
@@ -108,7 +121,9 @@ pub fn Table.flush(edit self) {
   claim every key: Key, as_of: Sequence { @get(key, as_of) == (old self).get(key, as_of) }
 
   if @memory.is_empty() { return }
-  @files.push(File { id: @next_file_id, level: 0, run: Run(@memory.take()) })
+  file = File { id: @next_file_id, level: 0, run: Run(@memory.take()) }
+  @shelves.add(file)
+  @files.push(file)
   @next_file_id += 1
   @flushed = @latest
 }
@@ -143,7 +158,11 @@ pub table Misfit  | reason: Str {
   marker_needed   | "it dropped a deletion marker that may still be needed"
 }
 
-pub fn Table.has_all(self, inputs: [File]) -> Bool { inputs.all(input => @files.has(input)) }
+pub fn Table.has_all(self, inputs: [File]) -> Bool {
+  claim result == every input in inputs { @files.has(input) }
+
+  inputs.all(input => @shelves.covering(input.run.summary.first_key).has(input))
+}
 
 // Judges a merge by the table as it is now, and takes nothing on trust from when it was planned.
 pub fn Table.misfit(self, inputs: [File], pieces: [Piece]) -> Misfit? {
@@ -165,9 +184,14 @@ fn Table.allows_for_snapshots(self, piece: Piece) -> Bool {
 
 // Memory needs no check, since it's newer than every file.
 fn Table.needs_dropped_marker(self, piece: Piece) -> Bool {
-  @files.any(file => {
-    not piece.inputs.has(file)
-      and piece.dropped_markers.any(marker => merges.may_hold_older(file.run.summary, marker))
+  claim result == any file in @files, marker in piece.dropped_markers {
+    not piece.inputs.has(file) and merges.may_hold_older(file.run.summary, marker)
+  }
+
+  piece.dropped_markers.any(marker => {
+    @shelves.covering(marker.key).any(file => {
+      not piece.inputs.has(file) and merges.may_hold_older(file.run.summary, marker)
+    })
   })
 }
 
@@ -263,6 +287,7 @@ pub fn Table.install(edit self, inputs: [File], pieces: [Piece], level: Size) fa
   spec before = self
   @files.retain(file => not inputs.has(file))
   @files.append(added)
+  @shelves.replace(inputs, added)
   @next_file_id += added.size
 
   proof contents_after_install(before.files, inputs, pieces, added)
