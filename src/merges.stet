@@ -9,6 +9,10 @@ pub const all_keys = KeyRange { from: 0, to: runs.key_limit }
 
 pub fn KeyRange.has(self, key: Key) -> Bool { @from <= key < @to }
 
+pub fn KeyRange.meets(self, file: Summary) -> Bool {
+  @from <= file.last_key and file.first_key < @to
+}
+
 // Each range begins where the last one ended, from the lowest key to the highest.
 pub spec fn divides_all_keys(ranges: [KeyRange]) -> Bool {
   ranges.size > 0
@@ -25,7 +29,7 @@ pub data Order {
   inputs: List<File>,
   range: KeyRange,
   snapshots: List<Sequence>,
-  other_files: List<Summary>,  // The table's other files that may share keys with the inputs.
+  other_files: List<Summary>,  // The table's other files that may share keys with this part.
   file_size: FileSize,         // An output file ends at the first new key after this many entries.
 }
 

@@ -393,8 +393,10 @@ fn order_for(db: Table, inputs: [File], range: KeyRange) -> Order {
     if db.has_all(inputs) and piece.follows(result) { db.suits(piece) }
   }
 
-  nearby =
-    plans.overlapping(db.files, inputs).filter(file => not inputs.any(input => input.id == file.id))
+  nearby = plans.overlapping(db.files, inputs).filter(file => {
+    range.meets(file.run.summary) and not inputs.any(input => input.id == file.id)
+  })
+
   Order {
     inputs,
     range,

@@ -102,6 +102,19 @@ test "a divided merge is installed only when its last part is back, and newer fi
   expect owner.levels() == [0, 1, 1] and owner.db.get(0, owner.db.latest) == 1025
 }
 
+// A helper goes through these for each deletion marker, and a large table has thousands.
+test "an order lists only the other files that reach into its own part" {
+  var db = Table()
+  for (first_key, last_key) in [(0, 99), (5, 9), (5, 10), (19, 30), (20, 30)] {
+    db.write(first_key, 1)
+    db.write(last_key, 1)
+    db.flush()
+  }
+
+  order = order_for(db, db.files[..1], KeyRange { from: 10, to: 20 })
+  expect order.other_files.map(file => (file.first_key, file.last_key)) == [(5, 10), (19, 30)]
+}
+
 test "a silent helper is replaced, and its late answer is rejected" {
   var owner = with_merge_due(), outbox = Outbox {}
   silent = owner.must_use(1, 0, edit outbox)
