@@ -44,6 +44,12 @@ test "a number that's out of range is refused" with scenarios {
   })
 }
 
+test "too many owners are refused with the range that's allowed" with scenarios {
+  with_tool(() => {
+    expect run_command("--owners 65536").stderr.contains("1 to 65535")
+  })
+}
+
 fn column(rows: [List<Text>], at: Int) -> List<Int> {
   rows.map(row => row[at].to_int() else panic("a cell isn't a whole number"))
 }
