@@ -232,7 +232,7 @@ test "every rule holds in any small cluster" (
     :sparse => 20_000
   }
 
-  workload = Workload { writes_per_tick: 8, keys: u32(keys), deletes, snapshots: u16(snapshots) }
+  workload = Workload { writes_per_tick: 8, keys, deletes, snapshots: u16(snapshots) }
   _ = run(Scenario {
     seed,
     owner_count: 2,

@@ -7,7 +7,7 @@ import ./owners { Outbox, Owner }
 import ./runs { Key, Sequence }
 import ./tables { Table }
 
-pub type KeyCount = u32 where it >= 1
+pub type KeyCount = Int where 1 <= it <= 4_294_967_295
 
 pub data Workload { writes_per_tick: u16, keys: KeyCount, deletes: Percent, snapshots: u16 }
 

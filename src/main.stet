@@ -7,7 +7,7 @@ import ./narration
 import ./network { Conditions, Delay, Percent }
 import ./reports { Report }
 
-type OwnerCount = u16 where it >= 1
+type OwnerCount = Int where 1 <= it <= 65_535
 
 // Simulates database nodes that send the merging of their sorted files to unreliable helpers.
 data Options {

@@ -53,13 +53,14 @@ test "too many owners are refused with the range that's allowed" with scenarios 
 // With both -q and -v, a number that's allowed gets as far as that refusal, and starts no run.
 test "a range in a refusal is just the one that's allowed, for every option" with scenarios {
   with_tool(() => {
+    out_of_range = each(-1, 1 << 32)
     help = run_command("--help").stdout
     options = help.lines()
       .filter_map(line => line.trim().cut_text(" N ").1.map(_ => line.trim().cut(' ').0))
     expect options.size == 13
 
     for option in options.filter(name => name != "--seed") {
-      refusal = run_command("{option} {each(-1, 1 << 32)}").stderr
+      refusal = run_command("{option} {out_of_range}").stderr
       [low, high] =
         refusal.words().filter_map(word => word.to_int()) else panic("no range in {refusal}")
       for number in [low - 1, low, high, high + 1] {

@@ -3,7 +3,7 @@ import random
 import ./messages { Message, Tick }
 
 pub type Percent = Int where 0 <= it <= 100
-pub type Delay = u32 where it >= 1
+pub type Delay = Int where 1 <= it <= 4_294_967_295
 
 pub fn happens(edit rng: random.Rng, chance: Percent) -> Bool { rng.below(100) < chance }
 
