@@ -31,6 +31,15 @@ spec fn Owner.is_closed_to_others(self, ticket: Ticket, worker: Worker) -> Bool 
   }
 }
 
+// The ticket's part holds this answer, or else its merge is over.
+spec fn Owner.has_kept(self, ticket: Ticket, piece: Piece) -> Bool {
+  ticket.merge <= @merges_planned and every job in @jobs {
+    if job.is_named_by(ticket) {
+      job.parts[ticket.part].state is :done(_, kept) and kept == piece
+    }
+  }
+}
+
 // The merge with this number is over, or else it has this plan's inputs, level and ranges.
 spec fn Owner.keeps_to(self, merge: Int, plan: Plan) -> Bool {
   merge <= @merges_planned and every job in @jobs {

@@ -90,6 +90,13 @@ pub type Owner {
     }
   }
 
+  // An answer that has been accepted is kept for as long as its merge lasts.
+  claim every method except [part] {
+    every ticket: Ticket, piece: Piece {
+      if (old self).has_kept(ticket, piece) { @has_kept(ticket, piece) }
+    }
+  }
+
   // Only a customer's own request changes what any reader is told. (`part` just lends a part.)
   claim every method except [write, open_snapshot, close_snapshot, part] {
     tables.same_answers(old @db, @db)
@@ -191,7 +198,11 @@ pub fn Owner.receive(edit self, helper: HelperId, report: Report, now: Tick, edi
     @db == old @db
   }
 
-  // An answer is used only if it's from the attempt that has its part now.
+  // An answer is used just if it's from the attempt that has its part now.
+  claim if report is :done(ticket, piece) and (old self).is_waiting_for(ticket) {
+    @has_kept(ticket, piece)
+  }
+
   claim if report is :done(ticket, _) and not (old self).is_waiting_for(ticket) {
     identical(self, old self)
   }
@@ -216,7 +227,9 @@ pub fn Owner.tick(edit self, now: Tick, edit outbox: Outbox) {
   // The owner's own result is treated like any helper's, and time alone changes no file.
   claim if old @own_work is some(work) and work.ticks_left <= 1 {
     any piece: Piece {
-      piece.follows(work.order) and (old self).leads_to(work.ticket, piece, @db)
+      piece.follows(work.order)
+        and (old self).leads_to(work.ticket, piece, @db)
+        and if (old self).is_waiting_for(work.ticket) { @has_kept(work.ticket, piece) }
     }
   } else {
     @db == old @db
@@ -416,7 +429,12 @@ fn Owner.take_answer(
 ) {
   claim outbox.messages == old outbox.messages and @own_work == old @own_work
   claim @has_ended_lost(old outbox.events, outbox.events)
-  claim if not (old self).is_waiting_for(ticket) { identical(self, old self) }
+  claim if (old self).is_waiting_for(ticket) {
+    @has_kept(ticket, piece)
+  } else {
+    identical(self, old self)
+  }
+
   claim (old self).leads_to(ticket, piece, @db)
   claim if (old self).wants_own_work() and @own_work?.ticket != ticket { @wants_own_work() }
 
