@@ -40,6 +40,12 @@ spec fn Owner.has_kept(self, ticket: Ticket, piece: Piece) -> Bool {
   }
 }
 
+// The merge of these inputs is under way, or else one of them has been replaced.
+spec fn Owner.sees_through(self, merge: Int, inputs: [File]) -> Bool {
+  (any job in @jobs { job.id == merge and job.inputs == inputs })
+    or any input in inputs { @db.has_retired(input) }
+}
+
 // The merge with this number is over, or else it has this plan's inputs, level and ranges.
 spec fn Owner.keeps_to(self, merge: Int, plan: Plan) -> Bool {
   merge <= @merges_planned and every job in @jobs {

@@ -55,6 +55,16 @@ pub type Owner {
   // Every merge's parts make up the whole of it.
   claim every job in @jobs { merges.divides_all_keys(job.parts.map(part => part.range)) }
 
+  // A merge is outdated only once one of its inputs is gone for good.
+  claim every job in @jobs {
+    every input in job.inputs { @db.has_issued(input) }
+  }
+  claim every job in @jobs {
+    if job.standing is :outdated {
+      any input in job.inputs { @db.has_retired(input) }
+    }
+  }
+
   // Writers are paused while level 0 is crowded, and at no other time.
   claim every method except [part] {
     if (old self).is_paused_just_if_crowded() { @is_paused_just_if_crowded() }
@@ -94,6 +104,14 @@ pub type Owner {
   claim every method except [part] {
     every ticket: Ticket, piece: Piece {
       if (old self).has_kept(ticket, piece) { @has_kept(ticket, piece) }
+    }
+  }
+
+  // Until its last answer comes in, a merge is given up only if one of its inputs has been
+  // replaced.
+  claim every method except [receive, tick, take_answer, part] {
+    every merge: Int, inputs: List<File> {
+      if (old self).sees_through(merge, inputs) { @sees_through(merge, inputs) }
     }
   }
 

@@ -42,6 +42,19 @@ pub type Table {
     if in_files(@files, a) and in_files(@files, b) and a.sequence == b.sequence { a == b }
   }
 
+  // A file that has been replaced never comes back.
+  claim every method {
+    every file: File {
+      if (old self).has_retired(file) { @has_retired(file) }
+    }
+  }
+
+  claim every method {
+    every file: File {
+      if (old self).has_issued(file) { @has_issued(file) }
+    }
+  }
+
   // Only another merge can spoil one that's under way.
   claim every method except [install] { spoils_no_merge(old self, self) }
 
@@ -49,6 +62,13 @@ pub fn Table.new() -> Table {
   claim every key: Key, as_of: Sequence { result.get(key, as_of) is none }
 
   Table {}
+}
+
+// No new file will be given this one's id.
+pub spec fn Table.has_issued(self, file: File) -> Bool { file.id < @next_file_id }
+
+pub spec fn Table.has_retired(self, file: File) -> Bool {
+  @has_issued(file) and not @files.has(file)
 }
 
 pub spec fn Table.holds(self, entry: Entry) -> Bool {
