@@ -58,6 +58,7 @@ proof fn answer_is_kept(
         if entry.key == key and in_pieces(pieces, entry) { in_runs(piece.outputs, entry) }
       }
 
+      // The table checked that no other file holds an older value.
       prove every entry: Entry {
         if entry.key == key and in_other_files(before.files, inputs, entry) {
           entry.sequence >= newest.sequence

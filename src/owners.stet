@@ -7,7 +7,7 @@ import ./jobs { Job }
 import ./merges { KeyRange, Order, Piece }
 import ./messages { HelperId, Message, OwnerId, Report, Tick, Ticket, heartbeat_ticks }
 import ./parts { Part, Worker }
-import ./runs { Key, Sequence }
+import ./runs { Entry, Key, Sequence }
 import ./tables { File, Table }
 import ./work { Work }
 import ./plans { Plan }
@@ -427,6 +427,15 @@ fn order_for(db: Table, inputs: [File], range: KeyRange) -> Order {
   nearby = plans.overlapping(db.files, inputs).filter(file => {
     range.meets(file.run.summary) and not inputs.any(input => input.id == file.id)
   })
+
+  // Any other file that covers one of this part's keys is among them.
+  prove every file in db.files, entry: Entry {
+    if tables.in_files(inputs, entry)
+        and range.has(entry.key)
+        and file.run.summary.covers(entry.key) {
+      nearby.has(file) or inputs.any(input => input.id == file.id)
+    }
+  }
 
   Order {
     inputs,

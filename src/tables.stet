@@ -90,10 +90,6 @@ pub fn Table.find(self, key: Key, as_of: Sequence) -> Entry? {
   }
 
   candidates = @shelves.covering(key)
-  prove every entry: Entry {
-    if entry.key == key and in_files(@files, entry) { in_files(candidates, entry) }
-  }
-
   for at, file in candidates {
     invariant every entry: Entry {
       if (@memory.has(entry) or in_files(candidates[..at], entry))
