@@ -3,7 +3,15 @@
 ## Open questions about the spec
 - The spec has helpers fail, but not owners. So an owner never crashes here, and saves nothing.
 - Helpers stall, crash and answer late, but are taken not to lie. An owner checks that a result
-  fits its table, and doesn't redo the merge to check the entries in it.
+  fits its table, and doesn't redo the merge to check the entries in it. Should it guard against
+  helpers that do lie? Today a replaced helper that quotes its stand-in's ticket has its answer used,
+  a ticket for a part that doesn't exist makes the owner panic, and helpers that always answer with
+  another order's result keep writers paused. So rules 5 and 6 hold only of honest helpers.
+- Should an owner give up on a helper that hangs for ever? Its merge is done again, but the first try
+  is remembered while its heartbeats last, so the run wouldn't end. No simulated fault lasts so long.
+- Is it all right that a sound merge is sometimes rejected, over a marker that wasn't needed (see
+  "Other rules")? In long runs, 1 or 2 merges in 100 are done again for a marker. To avoid that, an
+  owner would have to read the other files.
 - The spec doesn't say whether a late answer may be used if it would still fit. It's rejected.
 - The spec doesn't say how long an owner should go on asking helpers that turn out to be busy, or
   that hang. Rule 6 needs some limits, and they're 50 attempts at a part and 3 overdue tries at a

@@ -32,7 +32,11 @@ answers. `backlog` is the number of entries that are due to be merged down a lev
 the totals, is the ticks that a write waited to be taken.
 
 The exit code is 2 for a bad option. It's 1 if a simulated customer got a wrong answer, which would
-be a bug. A run of 1.6 million writes over a million keys takes about 20 seconds.
+be a bug.
+
+A run of 1.6 million writes over a million keys takes about 8 seconds. Planning and installing a
+merge still go through the table's list of files, which shows once a table has millions of keys: 4
+million in one table take about a minute.
 
 ## What's proved
 These hold of each owner, for any table, any choice of files to merge, and any order in which
@@ -50,6 +54,8 @@ writes, messages and ticks arrive.
 - An owner's files change in just two ways: a write adds one file to level 0, or the last answer to
   a merge installs the whole of it. That needs all of its inputs to be still in the table. It
   removes exactly those, and adds the outputs of all of its parts. A rejected merge changes no file.
+- An owner keeps each answer that it was waiting for. It abandons a merge only if one of the inputs
+  has been replaced.
 - A merge that fits is installed as soon as its last answer arrives. It fits if its inputs are
   current, its parts cover every key once, and it allowed for every open snapshot and for every file
   that might need a marker which it dropped.
@@ -80,6 +86,7 @@ writes, messages and ticks arrive.
 - That in a whole cluster, a merge is only rejected after another has been installed.
 - That a merge does remove hidden entries and spent markers.
 - The choice of merges, the sizes of their parts, who is given each, and when helpers are replaced.
+- That a write costs at most 6 times as much in a run of 160,000 ticks as in one of 10,000.
 - The network, the faults, the customers, and that a seed repeats its run.
 - The options, the exit code, and the events and numbers that are printed.
 
