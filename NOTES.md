@@ -2,13 +2,14 @@
 
 ## Open questions about the spec
 - The spec has helpers fail, but not owners. So an owner never crashes here, and saves nothing.
-- Helpers stall, crash and answer late, but are taken not to lie. An owner checks that a result
-  fits its table, and doesn't redo the merge to check the entries in it. Should it guard against
-  helpers that do lie? Today a replaced helper that quotes its stand-in's ticket has its answer used,
-  a ticket for a part that doesn't exist makes the owner panic, and helpers that always answer with
+- Helpers stall, crash and answer late, but are taken not to lie. An owner checks that a result fits
+  its table, and doesn't redo the merge to check the entries in it. Should it guard against helpers
+  that do lie? Today a replaced helper that quotes its stand-in's ticket has its answer used, a
+  ticket for a part that doesn't exist makes the owner panic, and helpers that always answer with
   another order's result keep writers paused. So rules 5 and 6 hold only of honest helpers.
-- Should an owner give up on a helper that hangs for ever? Its merge is done again, but the first try
-  is remembered while its heartbeats last, so the run wouldn't end. No simulated fault lasts so long.
+- Should an owner give up on a helper that hangs for ever? Its merge is done again, but the first
+  try is remembered while its heartbeats last, so the run wouldn't end. No simulated fault lasts so
+  long.
 - Is it all right that a sound merge is sometimes rejected, over a marker that wasn't needed (see
   "Other rules")? In long runs, 1 or 2 merges in 100 are done again for a marker. To avoid that, an
   owner would have to read the other files.
@@ -47,8 +48,8 @@
 - A merge reserves its inputs until one helper has had a part of it for more than 120 ticks. After
   that another merge may use them, and the first to finish is installed. The other is rejected when
   its last part returns, or abandoned if it has a part that nobody is working on.
-- An owner does a whole merge itself if 3 earlier merges that move some of the same files to the same
-  level are overdue.
+- An owner does a whole merge itself if 3 earlier merges that move some of the same files to the
+  same level are overdue.
 - Whether another file may hold an older value is judged by its key range and its oldest entry,
   without reading it. So a marker is sometimes kept, or a merge rejected and planned again, when
   there was no such value. A marker that's kept waits for its file's next merge.

@@ -1,6 +1,6 @@
 #!/bin/bash
-# A write shouldn't cost much more in a large table than in a small one. So one long run of the built
-# program, $PROGRAM, is compared with 16 short ones that have as many writes between them.
+# A write shouldn't cost much more in a large table than in a small one. So one long run of the
+# built program, $PROGRAM, is compared with 16 short ones that have as many writes between them.
 set -eu
 
 # Prints the milliseconds of processor time that this many runs take, each with these options.
@@ -13,8 +13,8 @@ cost() {
   tr -cd 0-9 < seconds
 }
 
-# With its deeper levels, the long run costs 2 or 3 times as much. Work that grows with the square of
-# the writes would make that up to 16 times.
+# With its deeper levels, the long run costs 2 or 3 times as much. Work that grows with the square
+# of the writes would make that up to 16 times.
 check() {
   short=$(cost 16 --ticks 10000 "$@")
   long=$(cost 1 --ticks 160000 "$@")
