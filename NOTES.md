@@ -1,22 +1,9 @@
 # Notes
 
 ## Open questions about the spec
-- The spec has helpers fail, but not owners. So an owner never crashes here, and saves nothing.
-- Helpers stall, crash and answer late, but are taken not to lie. An owner checks that a result fits
-  its table, and doesn't redo the merge to check the entries in it. Should it guard against helpers
-  that do lie? Today a replaced helper that quotes its stand-in's ticket has its answer used, a
-  ticket for a part that doesn't exist makes the owner panic, and helpers that always answer with
-  another order's result keep writers paused. So rules 5 and 6 hold only of honest helpers.
-- Should an owner give up on a helper that hangs for ever? Its merge is done again, but the first
-  try is remembered while its heartbeats last, so the run wouldn't end. No simulated fault lasts so
-  long.
-- Is it all right that a sound merge is sometimes rejected, over a marker that wasn't needed (see
-  "Other rules")? In long runs, 1 or 2 merges in 100 are done again for a marker. To avoid that, an
-  owner would have to read the other files.
-- The spec doesn't say whether a late answer may be used if it would still fit. It's rejected.
-- The spec doesn't say how long an owner should go on asking helpers that turn out to be busy, or
-  that hang. Rule 6 needs some limits, and they're 50 attempts at a part and 3 overdue tries at a
-  merge.
+- In what order should a helper take a stop and an order that it reads in the same tick? It takes
+  them as they arrived. So an order that's ahead of the stop is turned down, and a stop that has
+  overtaken its own order is ignored, and the part is merged for nothing.
 
 ## Rules that must always hold
 1. A read finds the last thing that was written to its key, as of now or as of its snapshot.
@@ -29,8 +16,15 @@
 6. Writers may be paused, but never for good: whatever the helpers and the network do, every write
    is taken in the end, and the backlog clears.
 7. The same options give the same run.
+8. However many workers race for a part, only one answer is kept, and a loser's is never used.
+9. A stop, however late or repeated, ends only the attempt that it was sent for.
+10. Without `--backup`, no part is backed up and no stop is sent. `--costs` only adds its lines,
+    whose four counts add up to the helpers times the run's length.
 
 ## Other rules
+- Owners don't crash, and save nothing. Helpers neither lie nor hang for ever, so rules 5, 6 and 8
+  are about honest ones, and an owner doesn't check the entries in a result.
+- A replaced helper's answer is rejected even if it would fit.
 - Every 256 writes make a file in level 0, which is due to be merged at 4 files. Writers are paused
   while it has 8. Their writes wait, and none is refused.
 - Level 1's share is 2,048 entries, and each deeper level's is 4 times the last. A level that's over
@@ -59,3 +53,31 @@
 - After `--ticks`, the run goes on, faults and all, until every write is taken and no merge is due
   or under way.
 - A seed gives each owner the same writes, whatever the helpers and the network do.
+
+### With `--backup N`
+- A part is late when only helpers have it, and each has had it for more than N ticks plus the ticks
+  that merging it takes.
+- A late part is also given to the idle helper with the newest offer, of those that don't have it.
+  If no helper can be asked and writers are paused, the owner takes it, unless it's already merging.
+- At most three workers have a part at once. A merge whose inputs have been replaced gets no backups.
+- In each tick, parts that nobody has are handed out first. Backups follow, oldest merge first, in
+  the order of its parts.
+- A silent or busy helper loses the part, and the others carry on. The limits of 3 silences, 50
+  attempts and 3 overdue tries count backups and apply to them. Any one helper can make a merge
+  overdue.
+- The first answer from a worker that still has the part is kept, and the others are replaced at
+  that moment. "It had already been received" is only for a repeat of the answer that was kept.
+- In that tick, the owner drops its own losing work, and sends one stop to each losing helper, in
+  the order that they were given the part. No other stops are sent, not even for an abandoned merge.
+  The network treats a stop like any message.
+- A helper acts on a stop after that tick's merging, or if it's stalled, in its first tick after the
+  stall. It drops the part and any fault still to come in it, and offers itself at once. It ignores a
+  stop for work that it doesn't have.
+
+### With `--costs`
+- A helper's tick is down if it's crashed or stalled. Otherwise it's used if spent merging an answer
+  that was installed, and wasted if spent on any other merging. The rest are idle, including the tick
+  in which an idle helper takes an order.
+- If a repeated order makes a helper merge a part twice, at most one of those counts as used.
+- Backups counts those given out, the owners' own included. Won counts those whose answer was kept,
+  whatever then became of the merge.
