@@ -51,21 +51,19 @@ pub spec fn Job.is_named_by(self, ticket: Ticket) -> Bool {
 pub spec fn Job.awaits_only(self, ticket: Ticket) -> Bool {
   @is_named_by(ticket)
     and @parts[ticket.part].is_live(ticket.attempt)
-    and every at in 0..@parts.size { at == ticket.part or @parts[at].state is :done(_, _) }
+    and every at in 0..@parts.size { at == ticket.part or @parts[at].answer is not none }
 }
 
 // The answer that each part has kept, with `last` for the part that has none.
 pub spec fn Job.pieces_with(self, last: Piece) -> [Piece] {
-  @parts.map(part => if part.state is :done(_, piece) { piece } else { last })
+  @parts.map(part => part.answer?.piece else last)
 }
 
-pub fn Job.is_finished(self) -> Bool { @parts.all(part => part.state is :done(_, _)) }
+pub fn Job.is_finished(self) -> Bool { @parts.all(part => part.answer is not none) }
 
 pub fn Job.has_stuck_helper(self, now: Tick) -> Bool {
   @parts.any(part => {
-    part.state is :leased(lease)
-      and lease.worker is :helper(_)
-      and now - lease.started > overdue_ticks
+    part.leases.any(lease => lease.worker is :helper(_) and now - lease.started > overdue_ticks)
   })
 }
 
@@ -79,16 +77,16 @@ pub fn Job.stands_in_for(self, earlier: Job) -> Bool {
 
 // An outdated merge whose parts are all out is left for the table to reject when they return.
 pub fn Job.should_be_abandoned(self) -> Bool {
-  @standing is :outdated and @parts.any(part => part.state is :waiting)
+  @standing is :outdated and @parts.any(part => part.is_waiting())
 }
 
 pub fn Job.pieces(self) -> List<Piece> {
   claim if @is_finished() {
     result.size == @parts.size
-      and every at in 0..@parts.size { @parts[at].state is :done(_, piece) and result[at] == piece }
+      and every at in 0..@parts.size { @parts[at].answer?.piece == result[at] }
   }
 
-  @parts.filter_map(part => if part.state is :done(_, piece) { piece } else { none })
+  @parts.filter_map(part => part.answer?.piece)
 }
 
 pub fn Job.outcome(self) -> Installed {
@@ -97,7 +95,7 @@ pub fn Job.outcome(self) -> Installed {
   Installed {
     merge: @id,
     output_level: @output_level,
-    workers: @parts.filter_map(part => if part.state is :done(worker, _) { worker } else { none }),
+    workers: @parts.filter_map(part => part.answer?.lease.worker),
     files_in: @inputs.size,
     files_out: outputs.size,
     entries_in: plans.entry_count(@inputs),

@@ -34,9 +34,7 @@ spec fn Owner.is_closed_to_others(self, ticket: Ticket, worker: Worker) -> Bool 
 // The ticket's part holds this answer, or else its merge is over.
 spec fn Owner.has_kept(self, ticket: Ticket, piece: Piece) -> Bool {
   ticket.merge <= @merges_planned and every job in @jobs {
-    if job.is_named_by(ticket) {
-      job.parts[ticket.part].state is :done(_, kept) and kept == piece
-    }
+    if job.is_named_by(ticket) { job.parts[ticket.part].answer?.piece == piece }
   }
 }
 

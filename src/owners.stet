@@ -321,12 +321,11 @@ fn Owner.replace_silent_helpers(edit self, now: Tick, edit outbox: Outbox) {
 
   for edit job in @jobs {
     for number, edit part in job.parts {
-      if part.state is :leased(lease)
-          and lease.worker is :helper(helper)
-          and now - lease.last_heard > lease_ticks {
-        ticket = Ticket { merge: job.id, part: number, attempt: part.attempts }
+      for lease in part.leases.filter(lease => now - lease.last_heard > lease_ticks) {
+        :helper(helper) = lease.worker else continue
+        ticket = Ticket { merge: job.id, part: number, attempt: lease.attempt }
         outbox.events.push(:helper_lost(ticket, helper))
-        part.give_up()
+        part.give_up(lease.attempt)
       }
     }
   }
@@ -366,7 +365,7 @@ fn Owner.hand_out_parts(edit self, now: Tick, edit outbox: Outbox) {
 
   for at in 0..@jobs.size {
     for number in 0..@jobs[at].parts.size {
-      if @jobs[at].parts[number].state is not :waiting { continue }
+      if not @jobs[at].parts[number].is_waiting() { continue }
       worker = @choose_worker(@jobs[at], @jobs[at].parts[number], now) else continue
       spec before = self
       spec sent_before = outbox.messages
@@ -472,7 +471,7 @@ fn Owner.take_answer(
 
   edit part = @jobs[at].parts[ticket.part]
   if not part.accept(ticket.attempt, piece) {
-    is_repeat = part.state is :done(_, _) and ticket.attempt == part.attempts
+    is_repeat = part.answer?.lease.attempt == ticket.attempt
     why: Unwanted = if is_repeat { :repeated } else { :replaced }
     outbox.events.push(:answer_rejected(ticket, worker, why))
   } else if @jobs[at].is_finished() {

@@ -2,19 +2,35 @@
 import ./merges { KeyRange, Piece }
 import ./messages { HelperId, Tick }
 
+const max_workers = 3
+
 pub type Worker = owner | helper(HelperId)
 
-pub data Lease { worker: Worker, started: Tick, last_heard: Tick }
+// One worker's attempt at a part. Attempts are numbered from 1.
+pub data Lease { attempt: Size, worker: Worker, started: Tick, last_heard: Tick }
 
-pub type State = waiting | leased(Lease) | done(Worker, Piece)
+pub data Answer { lease: Lease, piece: Piece }
 
-// Attempts are numbered from 1, and only the latest can be live.
 pub type Part {
   pub readonly range: KeyRange,
-  pub readonly state: State = :waiting,
+  pub readonly leases: List<Lease> = [],  // The live attempts, oldest first.
+  pub readonly answer: Answer? = none,
   pub readonly attempts: Size = 0,
   pub readonly helpers_lost: Size = 0,
 }
+  // At most three workers have a part at once, and none has it twice.
+  claim @leases.size <= 3
+  claim every lease in @leases { lease.attempt <= @attempts }
+  claim every a in @leases, b in @leases {
+    if a.attempt == b.attempt or a.worker == b.worker { a == b }
+  }
+
+  // The answer that's kept ends every attempt, and no other answer ever takes its place.
+  claim if @answer is not none { @leases.is_empty() }
+  claim every method {
+    if old @answer is not none { @answer == old @answer }
+  }
+
   // An attempt that has ended never comes back, whatever happens to the part.
   claim every method {
     every attempt: Size {
@@ -31,53 +47,64 @@ pub type Part {
 
 pub fn Part.new(range: KeyRange) -> Part { Part { range } }
 
-pub fn Part.is_live(self, attempt: Size) -> Bool { @state is :leased(_) and attempt == @attempts }
+pub fn Part.is_waiting(self) -> Bool { @answer is none and @leases.is_empty() }
+
+pub fn Part.has_room(self) -> Bool { @answer is none and @leases.size < max_workers }
+
+pub fn Part.is_with(self, worker: Worker) -> Bool { @leases.any(lease => lease.worker == worker) }
+
+pub spec fn Part.is_live(self, attempt: Size) -> Bool {
+  any lease in @leases { lease.attempt == attempt }
+}
 
 pub spec fn Part.has_ended(self, attempt: Size) -> Bool {
   attempt <= @attempts and not @is_live(attempt)
 }
 
 pub spec fn Part.is_closed_to_others(self, attempt: Size, worker: Worker) -> Bool {
-  @has_ended(attempt)
-    or (attempt == @attempts and @state is :leased(lease) and lease.worker == worker)
+  attempt <= @attempts and every lease in @leases {
+    if lease.attempt == attempt { lease.worker == worker }
+  }
 }
 
-// Returns the number of the new attempt.
+// Returns the number of the new attempt. Any others carry on.
 pub fn Part.assign(edit self, worker: Worker, now: Tick) -> Size {
-  require @state is :waiting
+  require @has_room() and not @is_with(worker)
   claim @is_live(result)
 
-  @state = :leased(Lease { worker, started: now, last_heard: now })
   @attempts += 1
+  @leases.push(Lease { attempt: @attempts, worker, started: now, last_heard: now })
   @attempts
 }
 
 pub fn Part.renew(edit self, attempt: Size, now: Tick) {
-  if attempt == @attempts and edit @state is :leased(lease) { lease.last_heard = now }
+  if edit @leases.first_where(lease => lease.attempt == attempt) is some(lease) {
+    lease.last_heard = now
+  }
 }
 
 // Takes the part back from a helper that turned out to be busy.
 pub fn Part.take_back(edit self, attempt: Size) {
-  if @is_live(attempt) { @state = :waiting }
+  @leases.retain(lease => lease.attempt != attempt)
 }
 
-// Gives up on the helper that has the part.
-pub fn Part.give_up(edit self) {
-  require @state is :leased(_)
-  claim @has_ended(old @attempts)
+// Gives up on a helper that has the part.
+pub fn Part.give_up(edit self, attempt: Size) {
+  require @leases.any(lease => lease.attempt == attempt)
+  claim @has_ended(attempt)
 
-  @state = :waiting
+  @take_back(attempt)
   @helpers_lost += 1
 }
 
-// Keeps the answer and returns true, if it's from the live attempt.
+// Keeps the answer and returns true, if it's from a live attempt. That ends the others too.
 pub fn Part.accept(edit self, attempt: Size, piece: Piece) -> Bool {
   claim result == (old self).is_live(attempt)
-  claim if result { @state is :done(_, kept) and kept == piece } else { identical(self, old self) }
+  claim if result { @answer?.piece == piece } else { identical(self, old self) }
   claim if (old self).has_ended(attempt) { not result }
 
-  :leased(lease) = @state else return false
-  if attempt != @attempts { return false }
-  @state = :done(lease.worker, piece)
+  winner = @leases.first_where(lease => lease.attempt == attempt) else return false
+  @answer = Answer { lease: winner, piece }
+  @leases.clear()
   true
 }

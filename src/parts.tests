@@ -8,28 +8,57 @@ test "an answer is accepted once" {
   var part = Part(all_keys)
   attempt = part.assign(:helper(HelperId(0)), 0)
   expect part.accept(attempt, piece()) and not part.accept(attempt, piece())
-  expect part.state == :done(:helper(HelperId(0)), piece())
+  expect part.answer?.lease.worker == :helper(HelperId(0)) and part.answer?.piece == piece()
 }
 
 test "a replaced attempt can't answer, renew or refuse, even if the same helper has the part again" {
   var part = Part(all_keys)
   first = part.assign(:helper(HelperId(0)), 0)
-  part.give_up()
+  part.give_up(first)
   expect not part.accept(first, piece())
 
   second = part.assign(:helper(HelperId(0)), 30)
   expect not part.accept(first, piece())
   part.renew(first, 35)
   part.take_back(first)
-  expect part.state == :leased(Lease { worker: :helper(HelperId(0)), started: 30, last_heard: 30 })
+  expect part.leases
+    == [Lease { attempt: second, worker: :helper(HelperId(0)), started: 30, last_heard: 30 }]
 
   part.renew(second, 40)
-  expect part.state is :leased(Lease { last_heard: 40, .. })
+  expect part.leases is [Lease { last_heard: 40, .. }]
   expect part.accept(second, piece()) and part.helpers_lost == 1
 }
 
 test "a busy helper doesn't count as a lost one" {
   var part = Part(all_keys)
   part.take_back(part.assign(:helper(HelperId(0)), 0))
-  expect part.state is :waiting and part.helpers_lost == 0
+  expect part.is_waiting() and part.helpers_lost == 0
+}
+
+// Attempts 1 to 3 are with helpers 1 to 3, who were given the part at ticks 10, 20 and 30.
+fn with_three_helpers() -> Part {
+  var part = Part(all_keys)
+  for id in 1..=3 { _ = part.assign(:helper(HelperId(id)), 10 * id) }
+  part
+}
+
+test "whichever of three workers answers first, no other answer is accepted" {
+  var part = with_three_helpers()
+  winner = each(1..=3)
+  expect part.accept(winner, piece()) and not part.accept(each(1..=3), piece())
+  expect part.answer?.lease.worker == :helper(HelperId(winner))
+  expect part.leases.is_empty() and not part.is_waiting() and not part.has_room()
+}
+
+test "each of a part's workers is renewed or lost by itself" {
+  var part = with_three_helpers()
+  expect not part.has_room()
+
+  part.renew(2, 40)
+  expect part.leases.map(lease => lease.last_heard) == [10, 40, 30]
+
+  part.give_up(1)
+  part.take_back(3)
+  expect part.leases.map(lease => lease.attempt) == [2] and part.helpers_lost == 1
+  expect part.has_room() and not part.is_waiting()
 }
