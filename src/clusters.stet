@@ -59,8 +59,8 @@ pub fn Cluster.step(edit self) -> List<Event> {
 
   for message in take @network.deliver(@now) {
     match take message {
-      :to_helper(helper, owner, ticket, order) =>
-        @machines[Int(helper)].deliver(Delivery { owner, ticket, order })
+      :to_helper(helper, owner, request) =>
+        @machines[Int(helper)].deliver(Delivery { owner, request })
       :to_owner(owner, helper, report) =>
         @sites[Int(owner)].owner.receive(helper, report, @now, edit outboxes[Int(owner)])
     }

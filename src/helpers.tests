@@ -47,3 +47,29 @@ test "a busy helper ignores a repeat of its order, and turns down any other" {
   expect outbox == [report(0, :busy(ticket)), report(1, :busy(retry))]
   expect helper.task?.owner == OwnerId(1)
 }
+
+test "a stopped helper drops its part, and offers itself at once" {
+  var helper = Helper(HelperId(3), 2), outbox = List<Message>()
+  helper.receive(OwnerId(1), ticket, order(), edit outbox)
+  _ = helper.run(0, 2)
+
+  expect helper.stop(OwnerId(1), ticket, 2)
+  expect helper.run(2, 3) == [report(0, :idle), report(1, :idle)]
+
+  // A repeat of the stop doesn't bring the next offer forward.
+  expect not helper.stop(OwnerId(1), ticket, 3) and helper.run(3, 7).is_empty()
+}
+
+test "a helper ignores a stop for another owner, merge, part or attempt" {
+  var helper = Helper(HelperId(3), 2), outbox = List<Message>()
+  helper.receive(OwnerId(1), ticket, order(), edit outbox)
+  (owner, stopped) = each(
+    (0, ticket),
+    (1, Ticket { ..ticket, merge: 2 }),
+    (1, Ticket { ..ticket, part: 1 }),
+    (1, Ticket { ..ticket, attempt: 2 }),
+  )
+
+  expect not helper.stop(OwnerId(owner), stopped, 0)
+  expect helper.run(0, 7).has(report(1, :done(ticket, order().carry_out())))
+}

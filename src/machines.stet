@@ -1,14 +1,13 @@
 // The simulated machine that a helper runs on, and the ways that it goes wrong.
 import random
 import ./helpers { Helper }
-import ./merges { Order }
-import ./messages { HelperId, Message, OwnerId, Tick, Ticket }
+import ./messages { HelperId, Message, OwnerId, Request, Tick }
 import ./network { Percent, happens }
 
 pub type Fault =
   | crash   // It loses its part and its messages, and restarts later.
   | freeze  // It does nothing at all for a while, and then carries on where it was.
-  | hang    // Its merging stops for a while, but it still answers and sends heartbeats.
+  | hang    // It doesn't merge or heed a stop for a while, but still answers and sends heartbeats.
 
 // The chances of each kind of trouble, for each part that's taken on. Half of the stalls are
 // freezes, and half are hangs.
@@ -19,7 +18,7 @@ const max_fault_ticks = 400
 
 pub data Trouble { fault: Fault, from: Tick, until: Tick }
 
-pub data Delivery { owner: OwnerId, ticket: Ticket, order: Order }
+pub data Delivery { owner: OwnerId, request: Request }
 
 pub type Machine {
   helper: Helper,
@@ -62,13 +61,19 @@ fn Machine.fault_at(self, now: Tick) -> Fault? {
 }
 
 fn Machine.communicate(edit self, now: Tick, edit outbox: List<Message>) {
-  was_idle = @helper.task is none
+  is_hung = @fault_at(now) is :hang
   for delivery in @inbox.take() {
-    @helper.receive(delivery.owner, delivery.ticket, delivery.order, edit outbox)
-  }
-
-  if was_idle and @helper.task is some(task) {
-    @trouble = draw_trouble(edit @rng, @risks, now, task.work.ticks_left)
+    match delivery.request {
+      :merge(ticket, order) => {
+        was_idle = @helper.task is none
+        @helper.receive(delivery.owner, ticket, order, edit outbox)
+        if was_idle and @helper.task is some(task) {
+          @trouble = draw_trouble(edit @rng, @risks, now, task.work.ticks_left)
+        }
+      }
+      :stop(_) if is_hung => @inbox.push(delivery)
+      :stop(ticket) => if @helper.stop(delivery.owner, ticket, now) { @trouble = none }
+    }
   }
 
   @helper.send_heartbeat(now, edit outbox)

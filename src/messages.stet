@@ -14,6 +14,11 @@ pub const heartbeat_ticks = 5
 // Names one attempt at one part of one of an owner's merges.
 pub data Ticket { merge: Int, part: Size, attempt: Size }
 
+// What an owner asks of a helper.
+pub type Request =
+  | merge(Ticket, Order)  // Do this part.
+  | stop(Ticket)          // Drop this attempt, since another worker has answered first.
+
 // What a helper tells an owner.
 pub type Report =
   | idle                 // I'm free to take a part.
@@ -21,4 +26,4 @@ pub type Report =
   | working(Ticket)      // I still have this part.
   | done(Ticket, Piece)  // Here's the result.
 
-pub type Message = to_helper(HelperId, OwnerId, Ticket, Order) | to_owner(OwnerId, HelperId, Report)
+pub type Message = to_helper(HelperId, OwnerId, Request) | to_owner(OwnerId, HelperId, Report)

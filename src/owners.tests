@@ -71,7 +71,7 @@ data Sent { helper: HelperId, ticket: Ticket, order: Order }
 fn Owner.offer(edit self, helper: Int, now: Tick, edit outbox: Outbox) -> Sent? {
   @receive(HelperId(helper), :idle, now, edit outbox)
   @tick(now, edit outbox)
-  :to_helper(to, _, ticket, order) = try outbox.messages.pop() else return none
+  :to_helper(to, _, :merge(ticket, order)) = try outbox.messages.pop() else return none
   Sent { helper: to, ticket, order }
 }
 
@@ -178,7 +178,8 @@ test "an offer lasts ten ticks, and the newest is taken first" {
   }
 
   owner.tick(10, edit outbox)
-  expect outbox.messages is [:to_helper(first, _, _, _), :to_helper(second, _, _, _)]
+  expect outbox.messages
+      is [:to_helper(first, _, :merge(_, _)), :to_helper(second, _, :merge(_, _))]
     and Int(first) == 2
     and Int(second) == 1
 }
@@ -348,7 +349,7 @@ fn Owner.tick_among(edit self, habits: [Habit], edit hung: Map<HelperId, Ticket>
 
   @tick(now, edit outbox)
   for message in outbox.messages.take() {
-    :to_helper(helper, _, ticket, order) = message else panic("an owner only sends orders")
+    :to_helper(helper, _, :merge(ticket, order)) = message else panic("an owner only sends orders")
     match habits[Int(helper)] {
       :answers => @answer(Sent { helper, ticket, order }, now, edit outbox)
       :ignores => {}
