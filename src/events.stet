@@ -26,6 +26,7 @@ pub table Unwanted | reason: Str {
 pub type OwnerEvent =
   | planned(Planned)
   | assigned(Ticket, Worker)
+  | backed_up(Ticket, Worker)
   | helper_lost(Ticket, HelperId)
   | answer_rejected(Ticket, Worker, Unwanted)
   | overdue(merge: Int)

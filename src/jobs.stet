@@ -5,6 +5,7 @@ import ./messages { Tick, Ticket }
 import ./parts { Part }
 import ./plans { Plan }
 import ./tables { File }
+import ./work
 
 // A helper can hang while its heartbeats go on. It isn't replaced, since it may be about to finish,
 // but after this long its merge no longer holds up the rest of the table.
@@ -27,13 +28,8 @@ pub data Job {
 pub fn Job.new(id: Int, take plan: Plan, now: Tick) -> Job {
   claim result.id == id and result.keeps_to(old plan)
 
-  Job {
-    id,
-    inputs: plan.inputs,
-    output_level: plan.output_level,
-    planned_at: now,
-    parts: plan.ranges.map(range => Part(range)),
-  }
+  parts = plan.ranges.map(range => Part(range, work.ticks_to_merge(plan.inputs, range)))
+  Job { id, inputs: plan.inputs, output_level: plan.output_level, planned_at: now, parts }
 }
 
 pub spec fn Job.keeps_to(self, plan: Plan) -> Bool {

@@ -134,8 +134,10 @@ pub fn is_whole(pieces: [Piece], inputs: [File]) -> Bool {
   next_key == all_keys.to
 }
 
-// How many entries the order has to read.
-pub fn Order.size(self) -> Int { @inputs.sum(file => within(file.run, @range).size) }
+// How many entries have to be read to merge this range of the inputs.
+pub fn size_within(inputs: [File], range: KeyRange) -> Int {
+  inputs.sum(file => within(file.run, range).size)
+}
 
 pub fn Order.carry_out(self) -> Piece {
   claim result.follows(self)

@@ -11,7 +11,7 @@ fn kept(order: Order) -> List<Entry> {
 
 test "only each key's newest entry is kept" {
   order = order_for([put(2, 4), put(3, 5), put(2, 6)], [put(1, 1), put(2, 2)])
-  expect order.size() == 5
+  expect size_within(order.inputs, order.range) == 5
   expect kept(order) == [put(1, 1), put(2, 6), put(3, 5)]
 }
 
@@ -46,7 +46,7 @@ test "a marker stays while another file may hold an older value" {
 test "a part reads just its own key range" {
   whole = order_for([put(2, 5), put(4, 6)], [put(1, 1), put(3, 2)])
   part = Order { ..whole, range: KeyRange { from: 2, to: 4 } }
-  expect part.size() == 2 and kept(part) == [put(2, 5), put(3, 2)]
+  expect size_within(part.inputs, part.range) == 2 and kept(part) == [put(2, 5), put(3, 2)]
   expect kept(Order { ..whole, range: KeyRange { from: 5, to: 9 } }).is_empty()
 }
 

@@ -40,6 +40,7 @@ fn owner_event(event: OwnerEvent) -> Text {
       "planned merge {plan.merge} into level {plan.output_level}, in {plan.part_count.with_noun("part", "parts")}: {ids}"
     }
     :assigned(ticket, worker) => "gave {part_name(ticket)} to {worker_name(worker)}"
+    :backed_up(ticket, worker) => "backed up {part_name(ticket)} on {worker_name(worker)}"
     :helper_lost(ticket, id) =>
       "took {part_name(ticket)} back from {helper_name(id)}, having heard nothing of it"
     :answer_rejected(ticket, worker, why) =>

@@ -44,3 +44,10 @@ test "a stall says what kind it is, and when it ends" {
   expect helper_trouble(Trouble { fault: :hang, from: 9, until: 50 })
     == "stalled until tick 50, but still sends heartbeats"
 }
+
+test "a backup says who has it, and isn't routine" {
+  expect owner_event(:backed_up(ticket, :helper(HelperId(1))))
+    == "backed up merge 7 part 2 on helper 2"
+  expect owner_event(:backed_up(ticket, :owner)) == "backed up merge 7 part 2 on itself"
+  expect not is_routine(:owner(OwnerId(0), :backed_up(ticket, :owner)))
+}

@@ -44,6 +44,7 @@ pub type Owner {
   pub readonly paused_since: Tick? = none,
   pub readonly own_work: Work? = none,
   has_helpers: Bool,
+  grace_ticks: u32?,  // How long a part may overrun before it's backed up. If none, it never is.
   offers: Map<HelperId, Tick> = Map(),  // When each idle helper last said so.
   jobs: List<Job> = [],
   merges_planned: Int = 0,
@@ -137,11 +138,11 @@ pub type Owner {
     tables.spoils_no_merge(old @db, @db)
   }
 
-pub fn Owner.new(id: OwnerId, has_helpers: Bool) -> Owner {
+pub fn Owner.new(id: OwnerId, has_helpers: Bool, grace_ticks: u32? = none) -> Owner {
   claim every key: Key, as_of: Sequence { result.db.get(key, as_of) is none }
   claim result.is_paused_just_if_crowded() and result.wants_own_work()
 
-  Owner { id, has_helpers }
+  Owner { id, has_helpers, grace_ticks }
 }
 
 pub fn Owner.is_settled(self) -> Bool { @jobs.is_empty() and @own_work is none }
@@ -269,7 +270,8 @@ pub fn Owner.tick(edit self, now: Tick, edit outbox: Outbox) {
   @replace_silent_helpers(now, edit outbox)
   @release_overdue_merges(now, edit outbox)
   @abandon_outdated_merges(edit outbox)
-  @hand_out_parts(now, edit outbox)
+  @hand_out_parts(:first_workers, now, edit outbox)
+  if @grace_ticks is some(grace) { @hand_out_parts(:backups(grace), now, edit outbox) }
 }
 
 // Returns none if the ticket's merge is over.
@@ -358,15 +360,22 @@ fn Owner.abandon_outdated_merges(edit self, edit outbox: Outbox) {
   }
 }
 
+// In each tick, the parts that nobody has are handed out before any is backed up.
+type Round = first_workers | backups(grace_ticks: u32)
+
 // The oldest merge goes first.
-fn Owner.hand_out_parts(edit self, now: Tick, edit outbox: Outbox) {
+fn Owner.hand_out_parts(edit self, round: Round, now: Tick, edit outbox: Outbox) {
   claim @has_ended_lost(old outbox.events, outbox.events)
   claim gave_out_only_new_orders(old self, self, old outbox.messages, outbox.messages)
 
   for at in 0..@jobs.size {
     for number in 0..@jobs[at].parts.size {
-      if not @jobs[at].parts[number].is_waiting() { continue }
-      worker = @choose_worker(@jobs[at], @jobs[at].parts[number], now) else continue
+      choice = match round {
+        :first_workers => @choose_worker(@jobs[at], @jobs[at].parts[number], now)
+        :backups(grace) => @choose_backup(@jobs[at], @jobs[at].parts[number], grace, now)
+      }
+
+      worker = choice else continue
       spec before = self
       spec sent_before = outbox.messages
       @hand_out(at, number, worker, now, edit outbox)
@@ -388,9 +397,10 @@ fn Owner.hand_out(
   claim keeps_orders(old self, self)
 
   edit job = @jobs[at]
+  is_backup = not job.parts[number].is_waiting()
   ticket = Ticket { merge: job.id, part: number, attempt: job.parts[number].assign(worker, now) }
   order = order_for(@db, job.inputs, job.parts[number].range)
-  outbox.events.push(:assigned(ticket, worker))
+  outbox.events.push(if is_backup { :backed_up(ticket, worker) } else { :assigned(ticket, worker) })
   match worker {
     :owner => @own_work = Work(ticket, order)
     :helper(helper) => {
@@ -401,18 +411,41 @@ fn Owner.hand_out(
 }
 
 // Merging takes time from customers, so the owner is the last resort. But once they're paused it
-// has nothing better to do. Of the offers, the newest is the likeliest to be still open.
+// has nothing better to do.
 fn Owner.choose_worker(self, job: Job, part: Part, now: Tick) -> Worker? {
-  helpers_may_try = @has_helpers
-    and part.helpers_lost < max_helpers_lost
-    and part.attempts < max_helpers_asked
-    and @jobs.count(earlier => job.stands_in_for(earlier)) < max_overdue_tries
-  if helpers_may_try and @offers.entry_list().max_by(offer => offer.value) is some(offer) {
-    return :helper(offer.key)
-  }
+  if not part.is_waiting() { return none }
+  helpers_may_try = @may_ask_helpers(job, part)
+  if helpers_may_try and @idle_helper_for(part) is some(helper) { return :helper(helper) }
 
   can_wait = helpers_may_try and @paused_since is none and now - job.planned_at < patience_ticks
   if can_wait or @own_work is not none { none } else { :owner }
+}
+
+// A late part's helpers may yet answer, so the owner only joins them if its writers are paused.
+fn Owner.choose_backup(self, job: Job, part: Part, grace_ticks: u32, now: Tick) -> Worker? {
+  if job.standing is :outdated or not part.has_room() or not part.is_late(grace_ticks, now) {
+    return none
+  }
+
+  if @may_ask_helpers(job, part) and @idle_helper_for(part) is some(helper) {
+    return :helper(helper)
+  }
+
+  if @paused_since is not none and @own_work is none { :owner } else { none }
+}
+
+fn Owner.may_ask_helpers(self, job: Job, part: Part) -> Bool {
+  @has_helpers
+    and part.helpers_lost < max_helpers_lost
+    and part.attempts < max_helpers_asked
+    and @jobs.count(earlier => job.stands_in_for(earlier)) < max_overdue_tries
+}
+
+// The newest offer is the likeliest to be still open. A helper that has the part may have made one
+// too, if its order was slow or lost.
+fn Owner.idle_helper_for(self, part: Part) -> HelperId? {
+  offers = @offers.entry_list().filter(offer => not part.is_with(:helper(offer.key)))
+  offers.max_by(offer => offer.value)?.key
 }
 
 fn order_for(db: Table, inputs: [File], range: KeyRange) -> Order {

@@ -83,8 +83,8 @@ fn Owner.answer(edit self, sent: Sent, now: Tick, edit outbox: Outbox) {
   @receive(sent.helper, :done(sent.ticket, sent.order.carry_out()), now, edit outbox)
 }
 
-fn with_merge_due() -> Owner {
-  var owner = Owner(OwnerId(0), true), outbox = Outbox {}
+fn with_merge_due(grace_ticks: u32? = none) -> Owner {
+  var owner = Owner(OwnerId(0), true, grace_ticks), outbox = Outbox {}
   owner.fill(4, 0, edit outbox)
   owner
 }
@@ -431,4 +431,140 @@ test "every write is taken and the backlog clears, whatever becomes of each orde
   }
 
   expect owner.paused_since is none
+}
+
+// Every helper that has a part is heard from, so that none is replaced.
+fn Owner.hear_from_all(edit self, now: Tick) {
+  for edit job in @jobs {
+    for edit part in job.parts {
+      for attempt in 1..=part.attempts { part.renew(attempt, now) }
+    }
+  }
+}
+
+// Runs a tick in which these helpers are idle and the rest still working, and returns its orders.
+fn Owner.orders_at(edit self, now: Tick, idle: [Int], edit outbox: Outbox) -> List<Sent> {
+  @hear_from_all(now)
+  for helper in idle { @receive(HelperId(helper), :idle, now, edit outbox) }
+  @tick(now, edit outbox)
+  outbox.messages.take().map(message => {
+    :to_helper(helper, _, :merge(ticket, order)) = message else panic("it sent a stop")
+    Sent { helper, ticket, order }
+  })
+}
+
+// The merge, the part and the helper of each order.
+fn placings(orders: [Sent]) -> List<(Int, Int, Int)> {
+  orders.map(sent => (sent.ticket.merge, sent.ticket.part, Int(sent.helper)))
+}
+
+// Helpers 1 and 2 were given the parts at tick 0, and both are late from tick 22.
+fn with_parts_out(edit outbox: Outbox) -> (Owner, List<Sent>) {
+  var owner = with_merge_due(0)
+  orders = owner.orders_at(0, [1, 2], edit outbox)
+  (owner, orders)
+}
+
+test "late parts are backed up in order, until each has three workers" {
+  var outbox = Outbox {}
+  var (owner, _) = with_parts_out(edit outbox)
+  expect owner.orders_at(21, [3], edit outbox).is_empty()
+
+  // The newest offer is taken first.
+  backups = owner.orders_at(22, [4], edit outbox)
+  expect placings(backups) == [(1, 0, 4), (1, 1, 3)]
+  expect outbox.events[2..]
+    == backups.map(sent => OwnerEvent.backed_up(sent.ticket, :helper(sent.helper)))
+
+  expect owner.orders_at(43, [5], edit outbox).is_empty()
+  expect placings(owner.orders_at(44, [6], edit outbox)) == [(1, 0, 6), (1, 1, 5)]
+  expect owner.orders_at(100, [7], edit outbox).is_empty()
+}
+
+test "a helper isn't given a part that it has, but may back up another" {
+  var outbox = Outbox {}
+  var (owner, _) = with_parts_out(edit outbox)
+  expect placings(owner.orders_at(22, [1], edit outbox)) == [(1, 1, 1)]
+}
+
+test "parts that nobody has go out before backups, and the oldest merge is backed up first" {
+  var outbox = Outbox {}
+  var (owner, _) = with_parts_out(edit outbox)
+  expect placings(owner.orders_at(121, [3, 4], edit outbox)).map(placing => placing.0) == [2, 2]
+  expect placings(owner.orders_at(143, [5, 6, 7], edit outbox))
+      .map(((merge, part, _)) => (merge, part))
+    == [(1, 0), (1, 1), (2, 0)]
+}
+
+test "a merge whose inputs have been replaced gets no backups" {
+  var outbox = Outbox {}
+  var (owner, _) = with_parts_out(edit outbox)
+  for sent in owner.orders_at(121, [3, 4], edit outbox) { owner.answer(sent, 122, edit outbox) }
+  expect owner.orders_at(122, [5], edit outbox).is_empty() and not owner.is_settled()
+}
+
+test "the owner backs up a part only if writers are paused and no helper is idle" {
+  var outbox = Outbox {}
+  var (owner, _) = with_parts_out(edit outbox)
+  expect owner.orders_at(22, [], edit outbox).is_empty() and owner.own_work is none
+
+  owner.fill(4, 22, edit outbox)
+  expect placings(owner.orders_at(23, [3], edit outbox)) == [(1, 0, 3)]
+  own = Ticket { merge: 1, part: 1, attempt: 2 }
+  expect outbox.events.last() == :backed_up(own, :owner) and owner.own_work?.ticket == own
+}
+
+test "an owner that's merging backs up nothing else" {
+  var outbox = Outbox {}
+  var (owner, _) = with_parts_out(edit outbox)
+  owner.fill(4, 0, edit outbox)
+  for now in 22..30 { _ = owner.orders_at(now, [], edit outbox) }
+  expect outbox.events.filter(event => event is :backed_up(_, _))
+    == [:backed_up(Ticket { merge: 1, part: 0, attempt: 2 }, :owner)]
+}
+
+test "a silent helper loses the part, and its backup carries on" {
+  var outbox = Outbox {}
+  var (owner, first) = with_parts_out(edit outbox)
+  backup = owner.orders_at(22, [3], edit outbox)[0]
+  owner.answer(first[1], 30, edit outbox)
+  owner.receive(backup.helper, :working(backup.ticket), 30, edit outbox)
+  expect owner.offer(4, 43, edit outbox) is none
+  expect outbox.events.last() == :helper_lost(first[0].ticket, first[0].helper)
+
+  owner.answer(backup, 44, edit outbox)
+  expect owner.levels() == [1, 1] and outbox.messages.is_empty()
+}
+
+test "backups count toward a part's fifty attempts, and then only a paused owner backs it up" {
+  var outbox = Outbox {}
+  var (owner, first) = with_parts_out(edit outbox)
+  owner.answer(first[1], 21, edit outbox)
+  for _ in 0..49 {
+    sent = owner.orders_at(22, [3], edit outbox)[0]
+    owner.receive(sent.helper, :busy(sent.ticket), 22, edit outbox)
+  }
+
+  expect owner.orders_at(22, [3], edit outbox).is_empty() and owner.own_work is none
+  owner.fill(4, 22, edit outbox)
+  expect owner.orders_at(23, [3], edit outbox).is_empty()
+  expect owner.own_work?.ticket == Ticket { merge: 1, part: 0, attempt: 51 }
+}
+
+test "no more helpers back up a part that has lost three" {
+  var outbox = Outbox {}
+  var (owner, first) = with_parts_out(edit outbox)
+  owner.answer(first[1], 21, edit outbox)
+  for now in [22, 43, 64, 85] {
+    owner.receive(first[0].helper, :working(first[0].ticket), now, edit outbox)
+    expect (owner.offer(3, now, edit outbox) is none) == (now == 85)
+  }
+}
+
+test "one helper makes a merge overdue, however new its backup" {
+  var outbox = Outbox {}
+  var (owner, _) = with_parts_out(edit outbox)
+  expect owner.orders_at(120, [3, 4], edit outbox).size == 2 and not outbox.events.has(:overdue(1))
+  _ = owner.orders_at(121, [], edit outbox)
+  expect outbox.events.has(:overdue(1))
 }

@@ -13,6 +13,7 @@ pub data Answer { lease: Lease, piece: Piece }
 
 pub type Part {
   pub readonly range: KeyRange,
+  pub readonly merge_ticks: Int,          // How long it takes a worker that has no trouble.
   pub readonly leases: List<Lease> = [],  // The live attempts, oldest first.
   pub readonly answer: Answer? = none,
   pub readonly attempts: Size = 0,
@@ -45,13 +46,20 @@ pub type Part {
     }
   }
 
-pub fn Part.new(range: KeyRange) -> Part { Part { range } }
+pub fn Part.new(range: KeyRange, merge_ticks: Int) -> Part { Part { range, merge_ticks } }
 
 pub fn Part.is_waiting(self) -> Bool { @answer is none and @leases.is_empty() }
 
 pub fn Part.has_room(self) -> Bool { @answer is none and @leases.size < max_workers }
 
 pub fn Part.is_with(self, worker: Worker) -> Bool { @leases.any(lease => lease.worker == worker) }
+
+// Whether only helpers have it, and each has overrun by more than the grace period.
+pub fn Part.is_late(self, grace_ticks: u32, now: Tick) -> Bool {
+  not @leases.is_empty() and @leases.all(lease => {
+    lease.worker is :helper(_) and now - lease.started > grace_ticks + @merge_ticks
+  })
+}
 
 pub spec fn Part.is_live(self, attempt: Size) -> Bool {
   any lease in @leases { lease.attempt == attempt }

@@ -5,14 +5,14 @@ fn piece() -> Piece {
 }
 
 test "an answer is accepted once" {
-  var part = Part(all_keys)
+  var part = Part(all_keys, 41)
   attempt = part.assign(:helper(HelperId(0)), 0)
   expect part.accept(attempt, piece()) and not part.accept(attempt, piece())
   expect part.answer?.lease.worker == :helper(HelperId(0)) and part.answer?.piece == piece()
 }
 
 test "a replaced attempt can't answer, renew or refuse, even if the same helper has the part again" {
-  var part = Part(all_keys)
+  var part = Part(all_keys, 41)
   first = part.assign(:helper(HelperId(0)), 0)
   part.give_up(first)
   expect not part.accept(first, piece())
@@ -30,14 +30,14 @@ test "a replaced attempt can't answer, renew or refuse, even if the same helper 
 }
 
 test "a busy helper doesn't count as a lost one" {
-  var part = Part(all_keys)
+  var part = Part(all_keys, 41)
   part.take_back(part.assign(:helper(HelperId(0)), 0))
   expect part.is_waiting() and part.helpers_lost == 0
 }
 
 // Attempts 1 to 3 are with helpers 1 to 3, who were given the part at ticks 10, 20 and 30.
 fn with_three_helpers() -> Part {
-  var part = Part(all_keys)
+  var part = Part(all_keys, 41)
   for id in 1..=3 { _ = part.assign(:helper(HelperId(id)), 10 * id) }
   part
 }
@@ -61,4 +61,20 @@ test "each of a part's workers is renewed or lost by itself" {
   part.take_back(3)
   expect part.leases.map(lease => lease.attempt) == [2] and part.helpers_lost == 1
   expect part.has_room() and not part.is_waiting()
+}
+
+test "a part is late once every one of its helpers has overrun the grace period" {
+  part = with_three_helpers()
+  grace = each(0, 10, u32.max_value())
+  expect not part.is_late(grace, 30 + 41 + grace) and part.is_late(grace, 30 + 41 + grace + 1)
+}
+
+test "a part isn't late if nobody has it, if the owner has it or if it's done" {
+  var part = Part(all_keys, 41)
+  expect not part.is_late(0, 1000)
+
+  _ = part.assign(:helper(HelperId(0)), 0)
+  own = part.assign(:owner, 0)
+  expect not part.is_late(0, 1000)
+  expect part.accept(own, piece()) and not part.is_late(0, 1000)
 }

@@ -65,7 +65,7 @@ fn part_sizes(inputs: [File]) -> List<Int> {
   })
 
   expect merges.is_whole(orders.map(order => order.carry_out()), inputs)
-  orders.map(order => order.size())
+  orders.map(order => merges.size_within(order.inputs, order.range))
 }
 
 test "a large merge is divided evenly, and a small one isn't divided" {

@@ -78,7 +78,12 @@ fn Tally.count(edit self, event: OwnerEvent) {
     :abandoned(_) => @merges_abandoned += 1
     :answer_rejected(_, _, _) => @answers_rejected += 1
     :paused => @pauses += 1
-    :planned(_) | :assigned(_, _) | :helper_lost(_, _) | :overdue(_) | :resumed(_) => {}
+    :planned(_)
+      | :assigned(_, _)
+      | :backed_up(_, _)
+      | :helper_lost(_, _)
+      | :overdue(_)
+      | :resumed(_) => {}
   }
 }
 

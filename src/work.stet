@@ -1,8 +1,13 @@
 // The time that it takes a node to do one part of a merge.
-import ./merges { Order, Piece }
+import ./merges { KeyRange, Order, Piece }
 import ./messages { Ticket }
+import ./tables { File }
 
 const entries_per_tick = 25
+
+pub fn ticks_to_merge(inputs: [File], range: KeyRange) -> Int {
+  1 + merges.size_within(inputs, range) / entries_per_tick
+}
 
 pub type Work {
   pub readonly ticket: Ticket,
@@ -13,7 +18,7 @@ pub type Work {
 pub fn Work.new(ticket: Ticket, take order: Order) -> Work {
   claim result.ticket == ticket and result.order == old order
 
-  Work { ticket, ticks_left: 1 + order.size() / entries_per_tick, order }
+  Work { ticket, ticks_left: ticks_to_merge(order.inputs, order.range), order }
 }
 
 // Works for one tick, and returns the result if that was the last.
