@@ -14,6 +14,10 @@ pub const heartbeat_ticks = 5
 // Names one attempt at one part of one of an owner's merges.
 pub data Ticket { merge: Int, part: Size, attempt: Size }
 
+pub fn Ticket.is_for_same_part(self, other: Ticket) -> Bool {
+  @merge == other.merge and @part == other.part
+}
+
 // What an owner asks of a helper.
 pub type Request =
   | merge(Ticket, Order)  // Do this part.

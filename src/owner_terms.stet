@@ -68,8 +68,8 @@ spec fn Owner.has_placed(self, worker: Worker, ticket: Ticket, order: Order) -> 
     }
 }
 
-// Each new message is a sound order with a ticket that hadn't been used, and so is any new work of
-// the owner's own.
+// Each new message but a stop is a sound order with a ticket that hadn't been used, and so is any
+// new work of the owner's own.
 spec fn gave_out_only_new_orders(
   before: Owner,
   after: Owner,
@@ -78,6 +78,7 @@ spec fn gave_out_only_new_orders(
 ) -> Bool {
   (every message in sent {
     sent_before.has(message)
+      or message is :to_helper(_, _, :stop(_))
       or (message is :to_helper(helper, owner, :merge(ticket, order))
         and owner == after.id
         and not before.has_given_out(ticket)
@@ -90,6 +91,43 @@ spec fn gave_out_only_new_orders(
         or (not before.has_given_out(work.ticket)
           and after.has_placed(:owner, work.ticket, work.order))
     }
+}
+
+// Both attempts have the same part now, so an answer from one makes a loser of the other.
+spec fn Owner.beats(self, winner: Ticket, loser: Ticket) -> Bool {
+  loser.merge == winner.merge
+    and loser.part == winner.part
+    and loser.attempt != winner.attempt
+    and @is_waiting_for(winner)
+    and @is_waiting_for(loser)
+}
+
+// The new messages are a stop for each helper that the winner beats, with that helper's own ticket.
+spec fn Owner.stops_just_losers(
+  self,
+  winner: Ticket,
+  sent_before: [Message],
+  sent: [Message],
+) -> Bool {
+  every message: Message {
+    sent.has(message)
+      == (sent_before.has(message)
+        or (message is :to_helper(helper, owner, :stop(loser))
+          and owner == @id
+          and @beats(winner, loser)
+          and @is_closed_to_others(loser, :helper(helper))))
+  }
+}
+
+spec fn stops(sent: [Message]) -> [Message] {
+  sent.filter(message => message is :to_helper(_, _, :stop(_)))
+}
+
+// The owner's own work goes on unless this answer settles the same part.
+spec fn Owner.own_work_after(self, answered: Ticket) -> Work? {
+  work = try @own_work
+  is_same_part = work.ticket.merge == answered.merge and work.ticket.part == answered.part
+  if is_same_part and @is_waiting_for(answered) { none } else { work }
 }
 
 // Each attempt that's newly reported as lost has ended.

@@ -6,7 +6,7 @@ import ./events { OwnerEvent, Planned, Unwanted }
 import ./jobs { Job }
 import ./merges { KeyRange, Order, Piece }
 import ./messages { HelperId, Message, OwnerId, Report, Tick, Ticket, heartbeat_ticks }
-import ./parts { Part, Worker }
+import ./parts { Lease, Part, Worker }
 import ./runs { Entry, Key, Sequence }
 import ./tables { File, Table }
 import ./work { Work }
@@ -71,8 +71,8 @@ pub type Owner {
     if (old self).is_paused_just_if_crowded() { @is_paused_just_if_crowded() }
   }
 
-  // It never goes on working at a part that's no longer wanted, such as one of an abandoned merge.
-  claim every method except [receive, take_answer, part] {
+  // It never goes on working at a part that it has lost, or one of an abandoned merge.
+  claim every method except [receive, part] {
     if (old self).wants_own_work() { @wants_own_work() }
   }
 
@@ -202,12 +202,17 @@ pub fn Owner.close_snapshot(edit self, snapshot: Sequence) {
 }
 
 pub fn Owner.receive(edit self, helper: HelperId, report: Report, now: Tick, edit outbox: Outbox) {
-  // Only `tick` gives out parts.
-  claim outbox.messages == old outbox.messages and @own_work == old @own_work
+  // Only `tick` gives out parts. An answer that's kept stops the others who have its part.
+  claim if report is :done(ticket, _) {
+    (old self).stops_just_losers(ticket, old outbox.messages, outbox.messages)
+      and @own_work == (old self).own_work_after(ticket)
+  } else {
+    outbox.messages == old outbox.messages and @own_work == old @own_work
+  }
 
-  // Its own work is still wanted, unless a helper has used a ticket that was never sent out.
+  // Its own work is still wanted, unless a helper has refused a ticket that was never sent out.
   claim if (old self).wants_own_work() and not @wants_own_work() {
-    report is :busy(ticket) | :done(ticket, _) and @own_work?.ticket == ticket
+    report is :busy(ticket) and @own_work?.ticket == ticket
   }
 
   // The table changes only if this is the last answer to a merge that fits, and then it does.
@@ -256,6 +261,13 @@ pub fn Owner.tick(edit self, now: Tick, edit outbox: Outbox) {
 
   // Each order is for the part that its ticket names, and no ticket is given out again.
   claim gave_out_only_new_orders(old self, self, old outbox.messages, outbox.messages)
+
+  // The only stops are for the helpers that its own result has beaten.
+  claim if old @own_work is some(work) and work.ticks_left <= 1 {
+    (old self).stops_just_losers(work.ticket, stops(old outbox.messages), stops(outbox.messages))
+  } else {
+    stops(outbox.messages) == stops(old outbox.messages)
+  }
 
   // A helper that's reported as lost really has been given up.
   claim @has_ended_lost(old outbox.events, outbox.events)
@@ -367,6 +379,7 @@ type Round = first_workers | backups(grace_ticks: u32)
 fn Owner.hand_out_parts(edit self, round: Round, now: Tick, edit outbox: Outbox) {
   claim @has_ended_lost(old outbox.events, outbox.events)
   claim gave_out_only_new_orders(old self, self, old outbox.messages, outbox.messages)
+  claim stops(outbox.messages) == stops(old outbox.messages)
 
   for at in 0..@jobs.size {
     for number in 0..@jobs[at].parts.size {
@@ -394,6 +407,7 @@ fn Owner.hand_out(
 ) {
   claim @has_ended_lost(old outbox.events, outbox.events)
   claim gave_out_only_new_orders(old self, self, old outbox.messages, outbox.messages)
+  claim stops(outbox.messages) == stops(old outbox.messages)
   claim keeps_orders(old self, self)
 
   edit job = @jobs[at]
@@ -486,7 +500,8 @@ fn Owner.take_answer(
   now: Tick,
   edit outbox: Outbox,
 ) {
-  claim outbox.messages == old outbox.messages and @own_work == old @own_work
+  claim (old self).stops_just_losers(ticket, old outbox.messages, outbox.messages)
+  claim @own_work == (old self).own_work_after(ticket)
   claim @has_ended_lost(old outbox.events, outbox.events)
   claim if (old self).is_waiting_for(ticket) {
     @has_kept(ticket, piece)
@@ -495,7 +510,6 @@ fn Owner.take_answer(
   }
 
   claim (old self).leads_to(ticket, piece, @db)
-  claim if (old self).wants_own_work() and @own_work?.ticket != ticket { @wants_own_work() }
 
   at = @jobs.find_where(job => job.id == ticket.merge) else {
     outbox.events.push(:answer_rejected(ticket, worker, :merge_is_over))
@@ -503,12 +517,23 @@ fn Owner.take_answer(
   }
 
   edit part = @jobs[at].parts[ticket.part]
+  rivals = part.leases.filter(lease => lease.attempt != ticket.attempt)
   if not part.accept(ticket.attempt, piece) {
     is_repeat = part.answer?.lease.attempt == ticket.attempt
     why: Unwanted = if is_repeat { :repeated } else { :replaced }
     outbox.events.push(:answer_rejected(ticket, worker, why))
-  } else if @jobs[at].is_finished() {
-    @finish(@jobs.remove(at), now, edit outbox)
+    return
+  }
+
+  if @own_work is some(work) and work.ticket.is_for_same_part(ticket) { @own_work = none }
+  send_stops(@id, ticket, rivals, edit outbox.messages)
+  if @jobs[at].is_finished() { @finish(@jobs.remove(at), now, edit outbox) }
+}
+
+fn send_stops(owner: OwnerId, winner: Ticket, losers: [Lease], edit sent: List<Message>) {
+  for lease in losers {
+    :helper(helper) = lease.worker else continue
+    sent.push(:to_helper(helper, owner, :stop(Ticket { ..winner, attempt: lease.attempt })))
   }
 }
 

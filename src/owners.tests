@@ -568,3 +568,73 @@ test "one helper makes a merge overdue, however new its backup" {
   _ = owner.orders_at(121, [], edit outbox)
   expect outbox.events.has(:overdue(1))
 }
+
+fn stop_for(sent: Sent) -> Message { :to_helper(sent.helper, OwnerId(0), :stop(sent.ticket)) }
+
+test "the first of three answers is kept, and each loser is stopped once and then rejected" {
+  var outbox = Outbox {}
+  var (owner, first) = with_parts_out(edit outbox)
+  var racers: List<Sent> = [first[0]]
+  for now in [22, 44] { racers.push(owner.orders_at(now, [now], edit outbox)[0]) }
+
+  winner = racers.remove(each(0..3))
+  owner.answer(winner, 45, edit outbox)
+  expect outbox.messages.take() == racers.map(loser => stop_for(loser))
+
+  for loser in racers {
+    owner.answer(loser, 46, edit outbox)
+    expect outbox.events.last() == :answer_rejected(loser.ticket, :helper(loser.helper), :replaced)
+  }
+
+  owner.answer(winner, 46, edit outbox)
+  expect outbox.events.last() == :answer_rejected(winner.ticket, :helper(winner.helper), :repeated)
+
+  owner.answer(first[1], 47, edit outbox)
+  expect outbox.events.last() is :installed(merge)
+    and merge.workers == [:helper(winner.helper), :helper(first[1].helper)]
+  expect outbox.messages.is_empty()
+}
+
+// At tick 22 the owner joins the helper that has the first part, and would be done at tick 43.
+fn with_own_backup(edit outbox: Outbox) -> (Owner, List<Sent>) {
+  var (owner, first) = with_parts_out(edit outbox)
+  owner.fill(4, 0, edit outbox)
+  for now in 22..43 { expect owner.orders_at(now, [], edit outbox).is_empty() }
+  (owner, first)
+}
+
+test "an owner that wins stops the helper" {
+  var outbox = Outbox {}
+  var (owner, first) = with_own_backup(edit outbox)
+  owner.tick(43, edit outbox)
+  expect outbox.messages == [stop_for(first[0])]
+}
+
+test "an owner drops its own work if it loses, but not for another part's answer" {
+  var outbox = Outbox {}
+  var (owner, first) = with_own_backup(edit outbox)
+  part = each(0, 1)
+  owner.answer(first[part], 43, edit outbox)
+  expect (owner.own_work is none) == (part == 0) and outbox.messages.is_empty()
+
+  owner.tick(43, edit outbox)
+  expect not outbox.events.any(event => event is :answer_rejected(_, _, _))
+}
+
+test "a replaced helper's answer stops nobody" {
+  var outbox = Outbox {}
+  var (owner, first) = with_own_backup(edit outbox)
+  owner.receive(first[0].helper, :busy(first[0].ticket), 43, edit outbox)
+  owner.answer(first[0], 43, edit outbox)
+  expect owner.own_work is not none and outbox.messages.is_empty()
+}
+
+test "no stop is sent for a merge that's abandoned" {
+  var outbox = Outbox {}
+  var (owner, first) = with_parts_out(edit outbox)
+  expect owner.orders_at(22, [3], edit outbox).size == 1
+  for sent in owner.orders_at(121, [4, 5], edit outbox) { owner.answer(sent, 122, edit outbox) }
+  owner.receive(first[1].helper, :busy(first[1].ticket), 122, edit outbox)
+  owner.tick(122, edit outbox)
+  expect outbox.events.last() == :abandoned(1) and outbox.messages.is_empty()
+}
