@@ -15,6 +15,7 @@ pub data Scenario {
   workload: Workload,
   risks: Risks,
   conditions: Conditions,
+  grace_ticks: u32? = none,  // How long a part may overrun before it's backed up, if it ever is.
 }
 
 pub type Event = owner(OwnerId, OwnerEvent) | helper(HelperId, Trouble)
@@ -32,10 +33,20 @@ pub type Cluster {
 // Everything random has a generator of its own, so that the same seed gives the same writes
 // whatever the helpers and the network do.
 pub fn Cluster.new(scenario: Scenario) -> Cluster {
-  Scenario { seed, owner_count, helper_count, write_ticks, workload, risks, conditions } = scenario
+  Scenario {
+    seed,
+    owner_count,
+    helper_count,
+    write_ticks,
+    workload,
+    risks,
+    conditions,
+    grace_ticks,
+  } = scenario
+
   Cluster {
     sites: List.filled_by(owner_count, id => Site {
-      owner: Owner(OwnerId(id), helper_count > 0),
+      owner: Owner(OwnerId(id), helper_count > 0, grace_ticks),
       customers: Customers(workload, random.stream(seed, 2 * id + 1)),
     }),
     machines: List.filled_by(helper_count, id => {

@@ -36,7 +36,10 @@ fn run(scenario: Scenario) -> (Cluster, List<Event>) {
   var cluster = Cluster(scenario), story = List<Event>()
   while not cluster.is_finished() {
     expect cluster.now < 50_000
-    for event in cluster.step() {
+    machines_before = copy cluster.machines
+    happened = cluster.step()
+    expect_only_losers_stopped(machines_before, cluster)
+    for event in happened {
       if event is :owner(id, :installed(_)) {
         edit site = cluster.sites[Int(id)]
         site.customers.check_all(site.owner.db)
@@ -65,17 +68,29 @@ fn run(scenario: Scenario) -> (Cluster, List<Event>) {
   (cluster, story)
 }
 
-// Each part of an installed merge was done by the last worker to be given it, who wasn't then lost.
+// A helper only gives up a part halfway if it has crashed, or if the part has no more need of it.
+fn expect_only_losers_stopped(before: [Machine], cluster: Cluster) {
+  for id, machine in cluster.machines {
+    if machines.dropped_task(before[id], machine) is some(task) {
+      expect owners.is_past(cluster.sites[Int(task.owner)].owner, task.work.ticket)
+    }
+  }
+}
+
+// Each part of an installed merge was done by the last worker to be given it or by a backup since,
+// who wasn't then lost.
 fn expect_no_answer_from_replaced_helper(story: [Event]) {
-  var holders = Map<(Int, Int, Int), parts.Worker>()
+  var holders = Map<(Int, Int, Int), List<parts.Worker>>()
   for event in story {
     match event {
       :owner(id, :assigned(ticket, worker)) =>
-        holders[(Int(id), ticket.merge, ticket.part)] = worker
-      :owner(id, :helper_lost(ticket, _)) =>
-        _ = holders.swap_remove((Int(id), ticket.merge, ticket.part))
+        holders[(Int(id), ticket.merge, ticket.part)] = [worker]
+      :owner(id, :backed_up(ticket, worker)) =>
+        holders[(Int(id), ticket.merge, ticket.part)].push(worker)
+      :owner(id, :helper_lost(ticket, lost)) =>
+        holders[(Int(id), ticket.merge, ticket.part)].retain(worker => worker != :helper(lost))
       :owner(id, :installed(merge)) => for part, worker in merge.workers {
-        expect holders.get((Int(id), merge.merge, part)) == worker
+        expect holders[(Int(id), merge.merge, part)].has(worker)
       }
       else => {}
     }
@@ -140,16 +155,34 @@ test "a rough run has every kind of trouble, and keeps every rule" {
   expect story.any(event => event is :owner(_, :installed(merge)) and merge.markers_dropped > 0)
 }
 
+// The owners' tickets look alike, and stops are often repeated or long delayed.
+test "every rule holds while several owners' workers race on a bad network" {
+  (_, story) = run(Scenario {
+    ..usual,
+    seed: each(1..=3),
+    owner_count: 3,
+    helper_count: 8,
+    write_ticks: 800,
+    workload: Workload { ..usual.workload, writes_per_tick: 8 },
+    risks: Risks { crashes: 5, stalls: 30 },
+    conditions: Conditions { max_delay: each(3, 15), loss: 5, repeats: 50 },
+    grace_ticks: 0,
+  })
+
+  expect story.any(event => event is :owner(_, :backed_up(_, :helper(_))))
+}
+
 test "the backlog clears even if the helpers or the network never work" {
-  _ = run(
-    each(
-      Scenario { ..usual, risks: Risks { crashes: 100, stalls: 0 } },
-      Scenario { ..usual, risks: Risks { crashes: 0, stalls: 100 } },
-      Scenario { ..usual, conditions: Conditions { ..usual.conditions, loss: 100 } },
-      Scenario { ..usual, conditions: Conditions { ..usual.conditions, repeats: 100 } },
-      Scenario { ..usual, conditions: Conditions { ..usual.conditions, max_delay: 200 } },
-    )
+  scenario = each(
+    Scenario { ..usual, risks: Risks { crashes: 100, stalls: 0 } },
+    Scenario { ..usual, risks: Risks { crashes: 0, stalls: 100 } },
+    Scenario { ..usual, conditions: Conditions { ..usual.conditions, loss: 100 } },
+    Scenario { ..usual, conditions: Conditions { ..usual.conditions, repeats: 100 } },
+    Scenario { ..usual, conditions: Conditions { ..usual.conditions, max_delay: 200 } },
   )
+
+  _ = run(scenario)
+  _ = run(Scenario { ..scenario, grace_ticks: 0 })
 }
 
 test "merges stay small under a long overload" {
@@ -224,6 +257,7 @@ test "every rule holds in any small cluster" (
   deletes: network.Percent,
   risks: Risks,
   conditions: Conditions,
+  grace_ticks: u8,
 ) {
   set_time_limit(120s)
   keys = match spread {
@@ -241,5 +275,6 @@ test "every rule holds in any small cluster" (
     workload,
     risks,
     conditions,
+    grace_ticks: if each(false, true) { grace_ticks } else { none },
   })
 }

@@ -24,6 +24,7 @@ data Options {
   delay: Delay = 3,  // the most ticks that a message can take
   loss: Percent = 2,  // percent of messages that are lost
   repeats: Percent = 2,  // percent of the other messages that arrive twice
+  backup: u32?,  // also give a part to another worker once it has overrun by more than N ticks
   verbose: Bool,  // also show each plan, and who is given each part
   quiet: Bool,  // leave out the events, and show only the tables
 } where not (verbose and quiet), "--verbose and --quiet can't be used together"
@@ -44,6 +45,7 @@ fn Options.scenario(self) -> Scenario {
     },
     risks: Risks { crashes: @crashes, stalls: @stalls },
     conditions: Conditions { max_delay: @delay, loss: @loss, repeats: @repeats },
+    grace_ticks: @backup,
   }
 }
 

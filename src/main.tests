@@ -36,10 +36,20 @@ test "too few helpers lead to pauses" with scenarios {
 test "a number that's out of range is refused" with scenarios {
   with_tool(() => {
     for arguments in [
-      "--owners 0", "--keys 0", "--delay 0", "--loss 101", "--ticks -1", "--seed x",
+      "--owners 0",
+      "--keys 0",
+      "--delay 0",
+      "--loss 101",
+      "--ticks -1",
+      "--seed x",
+      "--backup=-1",
+      "--backup 4294967296",
+      "--backup 1.5",
     ] {
       run = run_command(arguments)
-      expect run.exit_code == 2 and run.stdout == "" and run.stderr.contains(arguments.cut(' ').0)
+      expect run.exit_code == 2
+        and run.stdout == ""
+        and run.stderr.contains(arguments.cut(' ').0.cut('=').0)
     }
   })
 }
@@ -57,7 +67,7 @@ test "a range in a refusal is just the one that's allowed, for every option" wit
     help = run_command("--help").stdout
     options = help.lines()
       .filter_map(line => line.trim().cut_text(" N ").1.map(_ => line.trim().cut(' ').0))
-    expect options.size == 13
+    expect options.size == 14
 
     for option in options.filter(name => name != "--seed") {
       refusal = run_command("{option} {out_of_range}").stderr
@@ -78,7 +88,8 @@ fn column(rows: [List<Text>], at: Int) -> List<Int> {
 
 test "the tables agree with the events and with each other" with scenarios {
   with_tool(() => {
-    output = run_command(each("", "--helpers 1 --writes 8", "--helpers 0 --owners 3")).stdout
+    output =
+      run_command(each("", "--helpers 1 --writes 8", "--helpers 0 --owners 3", "--backup 0")).stdout
     timeline = table_rows(output, "backlog")
     totals = table_rows(output, "mean wait")
 
@@ -148,6 +159,7 @@ test "each option reaches its own place in the scenario" {
     delay: 21,
     loss: 22,
     repeats: 23,
+    backup: 24,
     verbose: false,
     quiet: false,
   }
@@ -160,6 +172,7 @@ test "each option reaches its own place in the scenario" {
     workload: Workload { writes_per_tick: 15, keys: 16, deletes: 17, snapshots: 18 },
     risks: Risks { crashes: 19, stalls: 20 },
     conditions: Conditions { max_delay: 21, loss: 22, repeats: 23 },
+    grace_ticks: 24,
   }
 }
 
@@ -193,7 +206,16 @@ test "a run ends by reading back every key" with scenarios {
 
 // The damage is done after the last tick, so only the closing read can find it.
 test "the exit code is 1 if any owner gives a wrong answer, however many there are" {
-  options = Options { ticks: 200, writes: 8, keys: 300, snapshots: 0, verbose: false, quiet: true }
+  options = Options {
+    ticks: 200,
+    writes: 8,
+    keys: 300,
+    snapshots: 0,
+    backup: none,
+    verbose: false,
+    quiet: true,
+  }
+
   var cluster = Cluster(options.scenario())
   while not cluster.is_finished() { _ = cluster.step() }
 
@@ -205,4 +227,17 @@ test "the exit code is 1 if any owner gives a wrong answer, however many there a
 
   expect run_to_end(cluster, options) == if wrong == 0 { 0 } else { 1 }
   expect Console.print.calls.any(call => call.args.t.ends_with("Wrong answers: {wrong}."))
+}
+
+test "backups are shown unless the run is quiet, and only happen with --backup" with scenarios {
+  with_tool(() => {
+    expect run_command("--backup 10").stdout.contains("backed up merge")
+    expect not run_command(each("-v", "-q --backup 10")).stdout.contains("backed up")
+  })
+}
+
+test "the longest --backup changes nothing, since no part is that late" with scenarios {
+  with_tool(() => {
+    expect run_command("-v --stalls 60 --backup 4294967295") == run_command("-v --stalls 60")
+  })
 }

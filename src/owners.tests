@@ -83,7 +83,9 @@ fn Owner.answer(edit self, sent: Sent, now: Tick, edit outbox: Outbox) {
   @receive(sent.helper, :done(sent.ticket, sent.order.carry_out()), now, edit outbox)
 }
 
-fn with_merge_due(grace_ticks: u32? = none) -> Owner {
+const never_back_up: u32? = none
+
+fn with_merge_due(grace_ticks: u32? = never_back_up) -> Owner {
   var owner = Owner(OwnerId(0), true, grace_ticks), outbox = Outbox {}
   owner.fill(4, 0, edit outbox)
   owner
@@ -349,7 +351,11 @@ fn Owner.tick_among(edit self, habits: [Habit], edit hung: Map<HelperId, Ticket>
 
   @tick(now, edit outbox)
   for message in outbox.messages.take() {
-    :to_helper(helper, _, :merge(ticket, order)) = message else panic("an owner only sends orders")
+    :to_helper(helper, _, :merge(ticket, order)) = message else {
+      expect @grace_ticks is not none  // It's a stop, which none of these helpers heeds.
+      continue
+    }
+
     match habits[Int(helper)] {
       :answers => @answer(Sent { helper, ticket, order }, now, edit outbox)
       :ignores => {}
@@ -362,7 +368,9 @@ fn Owner.tick_among(edit self, habits: [Habit], edit hung: Map<HelperId, Ticket>
 // A simulated fault ends within 400 ticks, but these helpers never change their ways.
 test "writers are resumed and the backlog clears, whatever three helpers keep doing" {
   habits = [each(Habit.all), each(Habit.all), each(Habit.all)]
-  var owner = with_merge_due(), outbox = Outbox {}, hung = Map<HelperId, Ticket>()
+  var owner = with_merge_due(each(never_back_up, 0))
+  var outbox = Outbox {}
+  var hung = Map<HelperId, Ticket>()
   owner.fill(4, 0, edit outbox)
   expect owner.paused_since == 0
 
@@ -372,7 +380,9 @@ test "writers are resumed and the backlog clears, whatever three helpers keep do
 
 // The helper is sound, and offers itself again after each part. It's the network that's at fault.
 test "writers are resumed even if every answer is lost and old heartbeats keep arriving" {
-  var owner = with_merge_due(), outbox = Outbox {}, heartbeats = List<Report>()
+  var owner = with_merge_due(each(never_back_up, 0))
+  var outbox = Outbox {}
+  var heartbeats = List<Report>()
   owner.fill(4, 0, edit outbox)
 
   for now in 0..2000 {
@@ -409,7 +419,7 @@ fn Owner.hear_of(edit self, pending: Pending, now: Tick, edit outbox: Outbox) ->
 test "every write is taken and the backlog clears, whatever becomes of each order" (fates: Fates) {
   set_time_limit(120s)
   write_count = 20 * memory_entries
-  var owner = Owner(OwnerId(0), true), pending = List<Pending>()
+  var owner = Owner(OwnerId(0), true, each(never_back_up, 0)), pending = List<Pending>()
   var now = 0, orders_sent = 0, last_install = 0
   while owner.db.latest < write_count or plans.backlog(owner.db.files) > 0 {
     var outbox = Outbox {}
@@ -637,4 +647,9 @@ test "no stop is sent for a merge that's abandoned" {
   owner.receive(first[1].helper, :busy(first[1].ticket), 122, edit outbox)
   owner.tick(122, edit outbox)
   expect outbox.events.last() == :abandoned(1) and outbox.messages.is_empty()
+}
+
+// Whether the ticket's part has its answer, or its merge is over.
+pub fn is_past(owner: Owner, ticket: Ticket) -> Bool {
+  owner.part(ticket) is none or owner.part(ticket)?.answer is not none
 }
