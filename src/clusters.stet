@@ -26,7 +26,7 @@ pub type Cluster {
   pub readonly now: Tick = 0,
   pub readonly sites: List<Site>,
   pub readonly network: Network,
-  machines: List<Machine>,
+  pub readonly machines: List<Machine>,
   write_ticks: Tick,
 }
 

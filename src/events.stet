@@ -9,6 +9,7 @@ pub data Installed {
   merge: Int,
   output_level: Size,
   workers: List<Worker>,  // One for each part.
+  helper_ticks: Int,      // The time that helpers spent on the answers that were installed.
   files_in: Size,
   files_out: Int,
   entries_in: Int,

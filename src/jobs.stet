@@ -92,6 +92,11 @@ pub fn Job.outcome(self) -> Installed {
     merge: @id,
     output_level: @output_level,
     workers: @parts.filter_map(part => part.answer?.lease.worker),
+    helper_ticks: @parts.sum(part => if part.answer?.lease.worker is some(:helper(_)) {
+      part.merge_ticks
+    } else {
+      0
+    }),
     files_in: @inputs.size,
     files_out: outputs.size,
     entries_in: plans.entry_count(@inputs),

@@ -20,7 +20,11 @@ pub data Trouble { fault: Fault, from: Tick, until: Tick }
 
 pub data Delivery { owner: OwnerId, request: Request }
 
+// How a helper's ticks were spent. Each is counted once.
+pub data Time { merging: Int = 0, down: Int = 0, idle: Int = 0 }
+
 pub type Machine {
+  pub readonly time: Time = Time {},
   helper: Helper,
   owner_count: Size,
   risks: Risks,
@@ -37,7 +41,10 @@ pub fn Machine.deliver(edit self, take delivery: Delivery) { @inbox.push(deliver
 
 // Runs the helper for one tick, and returns any trouble that began in it.
 pub fn Machine.tick(edit self, now: Tick, edit outbox: List<Message>) -> Trouble? {
+  claim @time.merging + @time.down + @time.idle == old (@time.merging + @time.down + @time.idle) + 1
+
   if @trouble?.until == now { @trouble = none }
+  @count_tick(now)
 
   match @fault_at(now) {
     none => {
@@ -53,6 +60,16 @@ pub fn Machine.tick(edit self, now: Tick, edit outbox: List<Message>) -> Trouble
   }
 
   if @trouble?.from == now { @trouble } else { none }
+}
+
+fn Machine.count_tick(edit self, now: Tick) {
+  if @fault_at(now) is not none {
+    @time.down += 1
+  } else if @helper.task is not none {
+    @time.merging += 1
+  } else {
+    @time.idle += 1
+  }
 }
 
 fn Machine.fault_at(self, now: Tick) -> Fault? {

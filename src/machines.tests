@@ -153,3 +153,11 @@ pub fn dropped_task(before: Machine, after: Machine) -> helpers.Task? {
     and now.work.ticket == task.work.ticket
   if is_kept or task.work.ticks_left == 1 or after.trouble?.fault == :crash { none } else { task }
 }
+
+test "each tick is spent merging, down or idle, and the one that takes an order is idle" {
+  var machine = at_work(Trouble { fault: each(Fault.all), from: 4, until: 40 })
+  is_crash = machine.trouble?.fault == :crash
+  _ = machine.watch(1, [])
+  merging = if is_crash { 3 } else { 7 }
+  expect machine.time == Time { merging, down: 36, idle: 500 - 36 - merging }
+}

@@ -25,6 +25,7 @@ data Options {
   loss: Percent = 2,  // percent of messages that are lost
   repeats: Percent = 2,  // percent of the other messages that arrive twice
   backup: u32?,  // also give a part to another worker once it has overrun by more than N ticks
+  costs: Bool,  // also show what the helpers' time bought, and how many backups won
   verbose: Bool,  // also show each plan, and who is given each part
   quiet: Bool,  // leave out the events, and show only the tables
 } where not (verbose and quiet), "--verbose and --quiet can't be used together"
@@ -77,5 +78,6 @@ fn run_to_end(take cluster: Cluster, options: Options) -> u8 {
   Console.print(report.timeline())
   Console.print(report.totals(cluster))
   Console.print(report.conclusion(cluster))
+  if options.costs { Console.print(report.costs(cluster)) }
   if cluster.wrong_answers() == 0 { 0 } else { 1 }
 }

@@ -160,6 +160,7 @@ test "each option reaches its own place in the scenario" {
     loss: 22,
     repeats: 23,
     backup: 24,
+    costs: false,
     verbose: false,
     quiet: false,
   }
@@ -212,6 +213,7 @@ test "the exit code is 1 if any owner gives a wrong answer, however many there a
     keys: 300,
     snapshots: 0,
     backup: none,
+    costs: false,
     verbose: false,
     quiet: true,
   }
@@ -239,5 +241,28 @@ test "backups are shown unless the run is quiet, and only happen with --backup" 
 test "the longest --backup changes nothing, since no part is that late" with scenarios {
   with_tool(() => {
     expect run_command("-v --stalls 60 --backup 4294967295") == run_command("-v --stalls 60")
+  })
+}
+
+fn numbers_in(line: Str) -> List<Int> {
+  line.words().filter_map(word => word.trim_suffix(".").to_int())
+}
+
+test "--costs only adds two lines, which account for every tick of every helper" with scenarios {
+  with_tool(() => {
+    helpers = each(0, 1, 6)
+    options = each(
+      "--ticks 0",
+      "--ticks 600 --stalls 50 --repeats 50 --delay 30",
+      "--ticks 600 --writes 8 --stalls 50 --backup 0",
+    )
+    plain = run_command("--helpers {helpers} {options}").stdout
+    output = run_command("--helpers {helpers} {options} --costs").stdout
+    added = output.strip_prefix(plain) else panic("--costs changed the run")
+    [time, backups] = added.lines().map(line => numbers_in(line)) else panic("it added {added}")
+
+    length = numbers_in(plain.lines().last_items(3)[0])[0]
+    expect time.size == 4 and time.all(ticks => ticks >= 0) and time.sum() == helpers * length
+    expect backups is [given, won] and given == plain.count("backed up") and 0 <= won <= given
   })
 }

@@ -19,6 +19,7 @@ test "an install says what went in and what came out" {
     merge: 7,
     output_level: 2,
     workers: [:helper(HelperId(0)), :owner],
+    helper_ticks: 18,
     files_in: 5,
     files_out: 3,
     entries_in: 900,

@@ -43,6 +43,7 @@ pub type Owner {
   pub readonly db: Table = Table(),
   pub readonly paused_since: Tick? = none,
   pub readonly own_work: Work? = none,
+  pub readonly backups_won: Int = 0,
   has_helpers: Bool,
   grace_ticks: u32?,  // How long a part may overrun before it's backed up. If none, it never is.
   offers: Map<HelperId, Tick> = Map(),  // When each idle helper last said so.
@@ -525,6 +526,7 @@ fn Owner.take_answer(
     return
   }
 
+  if part.answer?.lease.is_backup == true { @backups_won += 1 }
   if @own_work is some(work) and work.ticket.is_for_same_part(ticket) { @own_work = none }
   send_stops(@id, ticket, rivals, edit outbox.messages)
   if @jobs[at].is_finished() { @finish(@jobs.remove(at), now, edit outbox) }

@@ -23,6 +23,7 @@ test "an owner with no helpers merges by itself, and has less time for writes me
     merge: 1,
     output_level: 1,
     workers: [:owner, :owner],
+    helper_ticks: 0,
     files_in: 4,
     files_out: 2,
     entries_in: 1024,
@@ -652,4 +653,26 @@ test "no stop is sent for a merge that's abandoned" {
 // Whether the ticket's part has its answer, or its merge is over.
 pub fn is_past(owner: Owner, ticket: Ticket) -> Bool {
   owner.part(ticket) is none or owner.part(ticket)?.answer is not none
+}
+
+test "a backup has won once its answer is kept, even if its merge is then rejected" {
+  var outbox = Outbox {}
+  var (owner, first) = with_parts_out(edit outbox)
+  backups = owner.orders_at(22, [3, 4], edit outbox)
+  for sent in owner.orders_at(121, [5, 6], edit outbox) { owner.answer(sent, 122, edit outbox) }
+  expect owner.backups_won == 0
+
+  for sent in [backups[0], backups[0], first[1], backups[1]] {
+    owner.answer(sent, 123, edit outbox)
+  }
+
+  expect outbox.events.has(:merge_rejected(1, :inputs_replaced)) and owner.backups_won == 1
+}
+
+test "an install counts the helpers' time, and not the owner's" {
+  var outbox = Outbox {}
+  var (owner, first) = with_own_backup(edit outbox)
+  owner.answer(first[1], 43, edit outbox)
+  owner.tick(43, edit outbox)
+  expect outbox.events.any(event => event is :installed(merge) and merge.helper_ticks == 21)
 }

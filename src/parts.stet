@@ -7,7 +7,7 @@ const max_workers = 3
 pub type Worker = owner | helper(HelperId)
 
 // One worker's attempt at a part. Attempts are numbered from 1.
-pub data Lease { attempt: Size, worker: Worker, started: Tick, last_heard: Tick }
+pub data Lease { attempt: Size, worker: Worker, is_backup: Bool, started: Tick, last_heard: Tick }
 
 pub data Answer { lease: Lease, piece: Piece }
 
@@ -80,8 +80,9 @@ pub fn Part.assign(edit self, worker: Worker, now: Tick) -> Size {
   require @has_room() and not @is_with(worker)
   claim @is_live(result)
 
+  is_backup = not @is_waiting()
   @attempts += 1
-  @leases.push(Lease { attempt: @attempts, worker, started: now, last_heard: now })
+  @leases.push(Lease { attempt: @attempts, worker, is_backup, started: now, last_heard: now })
   @attempts
 }
 

@@ -21,8 +21,15 @@ test "a replaced attempt can't answer, renew or refuse, even if the same helper 
   expect not part.accept(first, piece())
   part.renew(first, 35)
   part.take_back(first)
-  expect part.leases
-    == [Lease { attempt: second, worker: :helper(HelperId(0)), started: 30, last_heard: 30 }]
+  expect part.leases == [
+    Lease {
+      attempt: second,
+      worker: :helper(HelperId(0)),
+      is_backup: false,
+      started: 30,
+      last_heard: 30,
+    },
+  ]
 
   part.renew(second, 40)
   expect part.leases is [Lease { last_heard: 40, .. }]

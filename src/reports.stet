@@ -21,6 +21,8 @@ data Tally {
   pauses: Int = 0,
   ticks_paused: Int = 0,
   ticks_merging: Int = 0,
+  helper_ticks_used: Int = 0,
+  backups: Int = 0,
 }
 
 // All of the owners at one moment. The last three are totals since the start.
@@ -73,17 +75,14 @@ fn Tally.count(edit self, event: OwnerEvent) {
     :installed(merge) => {
       @installed += 1
       @markers_dropped += merge.markers_dropped
+      @helper_ticks_used += merge.helper_ticks
     }
     :merge_rejected(_, _) => @merges_rejected += 1
     :abandoned(_) => @merges_abandoned += 1
     :answer_rejected(_, _, _) => @answers_rejected += 1
+    :backed_up(_, _) => @backups += 1
     :paused => @pauses += 1
-    :planned(_)
-      | :assigned(_, _)
-      | :backed_up(_, _)
-      | :helper_lost(_, _)
-      | :overdue(_)
-      | :resumed(_) => {}
+    :planned(_) | :assigned(_, _) | :helper_lost(_, _) | :overdue(_) | :resumed(_) => {}
   }
 }
 
@@ -174,5 +173,20 @@ pub fn Report.conclusion(self, cluster: Cluster) -> Text {
     The run ended at tick {cluster.now}. Deletion markers dropped: {markers}.
     Messages sent: {network.sent}. Lost: {network.lost}. Repeated: {network.repeated}.
     Reads checked: {reads}. Wrong answers: {cluster.wrong_answers()}.
+    """
+}
+
+// Nobody knows that merging was of use until it's installed, so the waste is what's left at the
+// end.
+pub fn Report.costs(self, cluster: Cluster) -> Text {
+  used = @tallies.sum(tally => tally.helper_ticks_used)
+  wasted = cluster.machines.sum(machine => machine.time.merging) - used
+  down = cluster.machines.sum(machine => machine.time.down)
+  idle = cluster.machines.sum(machine => machine.time.idle)
+  backups = @tallies.sum(tally => tally.backups)
+  won = cluster.sites.sum(site => site.owner.backups_won)
+  """
+    Helper ticks used: {used}. Wasted: {wasted}. Down: {down}. Idle: {idle}.
+    Backups: {backups}. Won: {won}.
     """
 }
