@@ -266,3 +266,66 @@ test "--costs only adds two lines, which account for every tick of every helper"
     expect backups is [given, won] and given == plain.count("backed up") and 0 <= won <= given
   })
 }
+
+// One owner on a perfect network, so that a run is short enough to follow by hand.
+const simple =
+  "--owners 1 --writes 8 --deletes 0 --snapshots 0 --delay 1 --loss 0 --repeats 0 --costs"
+
+fn expect_output(arguments: Str, expected: [u8]) {
+  with_tool(() => {
+    run = run_command(arguments)
+    expect run.exit_code == 0 and run.stderr == "" and run.stdout == expected.utf8_lossy()
+  })
+}
+
+const backup_wins: [u8] = embed "golden/backup_wins.txt"
+const backup_loses: [u8] = embed "golden/backup_loses.txt"
+const two_crashes: [u8] = embed "golden/two_crashes.txt"
+const stop_after_stall: [u8] = embed "golden/stop_after_stall.txt"
+const three_hang: [u8] = embed "golden/three_hang.txt"
+const owner_backs_up: [u8] = embed "golden/owner_backs_up.txt"
+const default_costs: [u8] = embed "golden/default_costs.txt"
+
+test "a backup overtakes a hung helper" with scenarios {
+  expect_output(
+    "{simple} --keys 1 --crashes 0 --helpers 2 --ticks 128 --stalls 50 --seed 11 --backup 10 -v",
+    backup_wins,
+  )
+}
+
+test "a backup that loses is stopped" with scenarios {
+  expect_output(
+    "{simple} --keys 1 --crashes 0 --helpers 2 --ticks 200 --stalls 0 --backup 0",
+    backup_loses,
+  )
+}
+
+test "a part outlives two crashes" with scenarios {
+  expect_output(
+    "{simple} --keys 1 --crashes 30 --helpers 3 --ticks 128 --stalls 50 --seed 37 --backup 10 -v",
+    two_crashes,
+  )
+}
+
+test "a stalled loser finishes before it heeds its stop" with scenarios {
+  expect_output(
+    "{simple} --keys 10000 --crashes 0 --helpers 3 --ticks 128 --stalls 50 --seed 1467 --backup 0 -v",
+    stop_after_stall,
+  )
+}
+
+test "a part whose three workers hang gets no fourth" with scenarios {
+  expect_output(
+    "{simple} --keys 1 --crashes 0 --helpers 5 --ticks 128 --stalls 70 --seed 63 --backup 5 -v",
+    three_hang,
+  )
+}
+
+test "a paused owner backs up a part itself" with scenarios {
+  expect_output(
+    "{simple} --keys 1 --crashes 0 --helpers 1 --ticks 256 --stalls 100 --seed 146 --backup 10 -v",
+    owner_backs_up,
+  )
+}
+
+test "--costs works without --backup" with scenarios { expect_output("-q --costs", default_costs) }
