@@ -283,8 +283,7 @@ pub fn Owner.tick(edit self, now: Tick, edit outbox: Outbox) {
   @replace_silent_helpers(now, edit outbox)
   @release_overdue_merges(now, edit outbox)
   @abandon_outdated_merges(edit outbox)
-  @hand_out_parts(:first_workers, now, edit outbox)
-  if @grace_ticks is some(grace) { @hand_out_parts(:backups(grace), now, edit outbox) }
+  @hand_out_all(now, edit outbox)
 }
 
 // Returns none if the ticket's merge is over.
@@ -334,15 +333,20 @@ fn Owner.replace_silent_helpers(edit self, now: Tick, edit outbox: Outbox) {
   claim outbox.messages == old outbox.messages and @own_work == old @own_work
   claim @has_ended_lost(old outbox.events, outbox.events)
 
-  for edit job in @jobs {
-    for number, edit part in job.parts {
-      for lease in part.leases.filter(lease => now - lease.last_heard > lease_ticks) {
-        :helper(helper) = lease.worker else continue
-        ticket = Ticket { merge: job.id, part: number, attempt: lease.attempt }
-        outbox.events.push(:helper_lost(ticket, helper))
-        part.give_up(lease.attempt)
-      }
-    }
+  for at in 0..@jobs.size {
+    for number in 0..@jobs[at].parts.size { @take_from_silent(at, number, now, edit outbox) }
+  }
+}
+
+fn Owner.take_from_silent(edit self, at: Size, number: Size, now: Tick, edit outbox: Outbox) {
+  claim outbox.messages == old outbox.messages and @own_work == old @own_work
+  claim @has_ended_lost(old outbox.events, outbox.events)
+
+  edit job = @jobs[at]
+  for lease in job.parts[number].give_up_on_silent(now - lease_ticks) {
+    :helper(helper) = lease.worker else continue
+    ticket = Ticket { merge: job.id, part: number, attempt: lease.attempt }
+    outbox.events.push(:helper_lost(ticket, helper))
   }
 }
 
@@ -373,14 +377,28 @@ fn Owner.abandon_outdated_merges(edit self, edit outbox: Outbox) {
   }
 }
 
-// In each tick, the parts that nobody has are handed out before any is backed up.
 type Round = first_workers | backups(grace_ticks: u32)
+
+// The parts that nobody has are handed out before any is backed up.
+fn Owner.hand_out_all(edit self, now: Tick, edit outbox: Outbox) {
+  claim @has_ended_lost(old outbox.events, outbox.events)
+  claim gave_out_only_new_orders(old self, self, old outbox.messages, outbox.messages)
+  claim stops(outbox.messages) == stops(old outbox.messages)
+
+  @hand_out_parts(:first_workers, now, edit outbox)
+  grace = @grace_ticks else return
+  spec before = self
+  spec sent_before = outbox.messages
+  @hand_out_parts(:backups(grace), now, edit outbox)
+  proof orders_add_up(old self, before, self, old outbox.messages, sent_before, outbox.messages)
+}
 
 // The oldest merge goes first.
 fn Owner.hand_out_parts(edit self, round: Round, now: Tick, edit outbox: Outbox) {
   claim @has_ended_lost(old outbox.events, outbox.events)
   claim gave_out_only_new_orders(old self, self, old outbox.messages, outbox.messages)
   claim stops(outbox.messages) == stops(old outbox.messages)
+  claim keeps_orders(old self, self)
 
   for at in 0..@jobs.size {
     for number in 0..@jobs[at].parts.size {
@@ -406,6 +424,8 @@ fn Owner.hand_out(
   now: Tick,
   edit outbox: Outbox,
 ) {
+  proved require at < @jobs.size and number < @jobs[at].parts.size
+  proved require @jobs[at].parts[number].has_room() and not @jobs[at].parts[number].is_with(worker)
   claim @has_ended_lost(old outbox.events, outbox.events)
   claim gave_out_only_new_orders(old self, self, old outbox.messages, outbox.messages)
   claim stops(outbox.messages) == stops(old outbox.messages)
@@ -428,6 +448,8 @@ fn Owner.hand_out(
 // Merging takes time from customers, so the owner is the last resort. But once they're paused it
 // has nothing better to do.
 fn Owner.choose_worker(self, job: Job, part: Part, now: Tick) -> Worker? {
+  claim if result is not none { part.is_waiting() }
+
   if not part.is_waiting() { return none }
   helpers_may_try = @may_ask_helpers(job, part)
   if helpers_may_try and @idle_helper_for(part) is some(helper) { return :helper(helper) }
@@ -438,6 +460,8 @@ fn Owner.choose_worker(self, job: Job, part: Part, now: Tick) -> Worker? {
 
 // A late part's helpers may yet answer, so the owner only joins them if its writers are paused.
 fn Owner.choose_backup(self, job: Job, part: Part, grace_ticks: u32, now: Tick) -> Worker? {
+  claim if result is some(worker) { part.has_room() and not part.is_with(worker) }
+
   if job.standing is :outdated or not part.has_room() or not part.is_late(grace_ticks, now) {
     return none
   }
@@ -533,6 +557,17 @@ fn Owner.take_answer(
 }
 
 fn send_stops(owner: OwnerId, winner: Ticket, losers: [Lease], edit sent: List<Message>) {
+  claim every message: Message {
+    sent.has(message)
+      == ((old sent).has(message)
+        or (message is :to_helper(helper, from, :stop(loser))
+          and from == owner
+          and loser.is_for_same_part(winner)
+          and any lease in losers {
+            lease.attempt == loser.attempt and lease.worker == :helper(helper)
+          }))
+  }
+
   for lease in losers {
     :helper(helper) = lease.worker else continue
     sent.push(:to_helper(helper, owner, :stop(Ticket { ..winner, attempt: lease.attempt })))

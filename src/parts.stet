@@ -22,8 +22,8 @@ pub type Part {
   // At most three workers have a part at once, and none has it twice.
   claim @leases.size <= 3
   claim every lease in @leases { lease.attempt <= @attempts }
-  claim every a in @leases, b in @leases {
-    if a.attempt == b.attempt or a.worker == b.worker { a == b }
+  claim every i in 0..@leases.size, j in 0..i {
+    @leases[j].attempt < @leases[i].attempt and @leases[j].worker != @leases[i].worker
   }
 
   // The answer that's kept ends every attempt, and no other answer ever takes its place.
@@ -77,7 +77,7 @@ pub spec fn Part.is_closed_to_others(self, attempt: Size, worker: Worker) -> Boo
 
 // Returns the number of the new attempt. Any others carry on.
 pub fn Part.assign(edit self, worker: Worker, now: Tick) -> Size {
-  require @has_room() and not @is_with(worker)
+  proved require @has_room() and not @is_with(worker)
   claim @is_live(result)
 
   is_backup = not @is_waiting()
@@ -97,14 +97,20 @@ pub fn Part.take_back(edit self, attempt: Size) {
   @leases.retain(lease => lease.attempt != attempt)
 }
 
-// Gives up on a helper that has the part.
-pub fn Part.give_up(edit self, attempt: Size) {
-  require @leases.any(lease => lease.attempt == attempt)
-  claim @has_ended(attempt)
+// Gives up on each helper that hasn't been heard from since that tick, and returns their leases.
+pub fn Part.give_up_on_silent(edit self, since: Tick) -> List<Lease> {
+  claim every lease in result { @has_ended(lease.attempt) }
+  claim every lease in old @leases {
+    if lease.worker is :owner { @leases.has(lease) }
+  }
 
-  @take_back(attempt)
-  @helpers_lost += 1
+  silent = @leases.filter(lease => lease.has_lapsed(since))
+  @leases.retain(lease => not lease.has_lapsed(since))
+  @helpers_lost += silent.size
+  silent
 }
+
+fn Lease.has_lapsed(self, since: Tick) -> Bool { @worker is :helper(_) and @last_heard < since }
 
 // Keeps the answer and returns true, if it's from a live attempt. That ends the others too.
 pub fn Part.accept(edit self, attempt: Size, piece: Piece) -> Bool {

@@ -14,7 +14,7 @@ test "an answer is accepted once" {
 test "a replaced attempt can't answer, renew or refuse, even if the same helper has the part again" {
   var part = Part(all_keys, 41)
   first = part.assign(:helper(HelperId(0)), 0)
-  part.give_up(first)
+  _ = part.give_up_on_silent(1)
   expect not part.accept(first, piece())
 
   second = part.assign(:helper(HelperId(0)), 30)
@@ -64,7 +64,7 @@ test "each of a part's workers is renewed or lost by itself" {
   part.renew(2, 40)
   expect part.leases.map(lease => lease.last_heard) == [10, 40, 30]
 
-  part.give_up(1)
+  expect part.give_up_on_silent(30).map(lease => lease.attempt) == [1]
   part.take_back(3)
   expect part.leases.map(lease => lease.attempt) == [2] and part.helpers_lost == 1
   expect part.has_room() and not part.is_waiting()
@@ -84,4 +84,12 @@ test "a part isn't late if nobody has it, if the owner has it or if it's done" {
   own = part.assign(:owner, 0)
   expect not part.is_late(0, 1000)
   expect part.accept(own, piece()) and not part.is_late(0, 1000)
+}
+
+test "helpers that fall silent together each count as lost, and the owner never does" {
+  var part = with_three_helpers()
+  part.take_back(2)
+  own = part.assign(:owner, 30)
+  expect part.give_up_on_silent(100).map(lease => lease.attempt) == [1, 3]
+  expect part.helpers_lost == 2 and part.leases.map(lease => lease.attempt) == [own]
 }
