@@ -102,6 +102,12 @@ spec fn Owner.beats(self, winner: Ticket, loser: Ticket) -> Bool {
     and @is_waiting_for(loser)
 }
 
+spec fn Owner.has_ended_losers(self, before: Owner, winner: Ticket) -> Bool {
+  every loser: Ticket {
+    if before.beats(winner, loser) { @has_ended(loser) }
+  }
+}
+
 // The new messages are a stop for each helper that the winner beats, with that helper's own ticket.
 spec fn Owner.stops_just_losers(
   self,

@@ -57,6 +57,11 @@ pub type Owner {
   // Every merge's parts make up the whole of it.
   claim every job in @jobs { merges.divides_all_keys(job.parts.map(part => part.range)) }
 
+  // Without backups, no part ever has two workers, so nobody loses a race or is stopped.
+  claim if @grace_ticks is none {
+    every job in @jobs, part in job.parts { part.leases.size <= 1 }
+  }
+
   // A merge is outdated only once one of its inputs is gone for good.
   claim every job in @jobs {
     every input in job.inputs { @db.has_issued(input) }
@@ -234,6 +239,9 @@ pub fn Owner.receive(edit self, helper: HelperId, report: Report, now: Tick, edi
 
   claim if report is :done(ticket, _) and (old self).has_ended(ticket) { identical(self, old self) }
 
+  // So a loser's never is, and stopping it costs the owner nothing.
+  claim if report is :done(ticket, _) { @has_ended_losers(old self, ticket) }
+
   match report {
     :idle => @offers[helper] = now
     :busy(ticket) => {
@@ -266,6 +274,7 @@ pub fn Owner.tick(edit self, now: Tick, edit outbox: Outbox) {
   // The only stops are for the helpers that its own result has beaten.
   claim if old @own_work is some(work) and work.ticks_left <= 1 {
     (old self).stops_just_losers(work.ticket, stops(old outbox.messages), stops(outbox.messages))
+      and @has_ended_losers(old self, work.ticket)
   } else {
     stops(outbox.messages) == stops(old outbox.messages)
   }
@@ -395,6 +404,7 @@ fn Owner.hand_out_all(edit self, now: Tick, edit outbox: Outbox) {
 
 // The oldest merge goes first.
 fn Owner.hand_out_parts(edit self, round: Round, now: Tick, edit outbox: Outbox) {
+  proved require round is :first_workers or @grace_ticks is not none
   claim @has_ended_lost(old outbox.events, outbox.events)
   claim gave_out_only_new_orders(old self, self, old outbox.messages, outbox.messages)
   claim stops(outbox.messages) == stops(old outbox.messages)
@@ -426,6 +436,7 @@ fn Owner.hand_out(
 ) {
   proved require at < @jobs.size and number < @jobs[at].parts.size
   proved require @jobs[at].parts[number].has_room() and not @jobs[at].parts[number].is_with(worker)
+  proved require @grace_ticks is not none or @jobs[at].parts[number].is_waiting()
   claim @has_ended_lost(old outbox.events, outbox.events)
   claim gave_out_only_new_orders(old self, self, old outbox.messages, outbox.messages)
   claim stops(outbox.messages) == stops(old outbox.messages)
@@ -526,7 +537,7 @@ fn Owner.take_answer(
   edit outbox: Outbox,
 ) {
   claim (old self).stops_just_losers(ticket, old outbox.messages, outbox.messages)
-  claim @own_work == (old self).own_work_after(ticket)
+  claim @own_work == (old self).own_work_after(ticket) and @has_ended_losers(old self, ticket)
   claim @has_ended_lost(old outbox.events, outbox.events)
   claim if (old self).is_waiting_for(ticket) {
     @has_kept(ticket, piece)
