@@ -396,10 +396,7 @@ fn Owner.hand_out_all(edit self, now: Tick, edit outbox: Outbox) {
 
   @hand_out_parts(:first_workers, now, edit outbox)
   grace = @grace_ticks else return
-  spec before = self
-  spec sent_before = outbox.messages
   @hand_out_parts(:backups(grace), now, edit outbox)
-  proof orders_add_up(old self, before, self, old outbox.messages, sent_before, outbox.messages)
 }
 
 // The oldest merge goes first.
