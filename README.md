@@ -10,6 +10,7 @@ and the network delays, loses and repeats messages.
     ./mergefarm -q --helpers 0               # merging takes its time from the customers
     ./mergefarm -q --helpers 1 --writes 8    # the backlog grows, and writers are paused
     ./mergefarm -v --stalls 60 --seed 7      # every plan, and who is given each part
+    ./mergefarm --backup 10 --costs          # late parts are raced, and helpers' time is added up
     ./mergefarm --help
 
 It prints each install, rejection, pause and fault as it happens. These lines are from the first run:
@@ -30,6 +31,18 @@ Then come a timeline for all of the owners together, and each one's totals:
 The first three counts are since the row above, and `rejected` includes both whole merges and single
 answers. `backlog` is the number of entries that are due to be merged down a level. `mean wait`, in
 the totals, is the ticks that a write waited to be taken.
+
+With `--backup N`, a part that has overrun by more than N ticks is also given to another worker, up
+to three at once. The first answer is kept, and the losers are told to stop. `--costs` adds two last
+lines. For `-q --ticks 20000 --helpers 32 --stalls 40`, `--backup 10` cuts the ticks paused from
+19,951 to 223, and they read:
+
+    Helper ticks used: 40159. Wasted: 26173. Down: 260108. Idle: 319672.
+    Backups: 904. Won: 517.
+
+A helper's tick is *used* if it went into an answer that was installed, *wasted* if it went into any
+other merging, and *down* during a crash or a stall. A backup has *won* if its answer was kept.
+NOTES.md has the exact rules.
 
 The exit code is 2 for a bad option. It's 1 if a simulated customer got a wrong answer, which would
 be a bug.
@@ -69,13 +82,23 @@ writes, messages and ticks arrive.
   with that ticket leaves the owner unchanged.
 - An owner stops work on its own part of a merge that it abandons.
 
+**Backups and stops**
+- At most three workers have a part at once, and none has it twice. An owner with no `--backup`
+  never has two workers on a part.
+- The first answer from a worker that still has the part is kept, and no other takes its place.
+  Every other attempt at the part ends then, so a loser's answer is never used.
+- At that moment the owner drops its own work on the part, and sends a stop to each losing helper,
+  with that helper's own ticket. It sends no other stops.
+- When a helper acts on a stop, it drops its part just if the stop has that part's owner and ticket.
+  Any other stop leaves it unchanged.
+
 **Pauses**
 - Writers are paused just while level 0 has too many files.
 
 ### Where the proofs stop
-- They're about one owner, and about calls that return. The helpers, the network and the loop that
-  joins them are only tested, including that a helper answers with its own ticket and that order's
-  result. An owner knows an answer by its ticket, and not by its sender.
+- They're about one node, and about calls that return. The rest of a helper's rules, the network and
+  the loop that joins them are only tested, including that a helper answers with its own ticket and
+  that order's result. An owner knows an answer by its ticket, and not by its sender.
 - They rest on a result being made by the real merge code, which its type ensures here. A helper
   that forged one isn't simulated.
 - They don't say that a merge is ever planned, or that an answer ever arrives.
@@ -86,6 +109,9 @@ writes, messages and ticks arrive.
 - That in a whole cluster, a merge is only rejected after another has been installed.
 - That a merge does remove hidden entries and spent markers.
 - The choice of merges, the sizes of their parts, who is given each, and when helpers are replaced.
+- When a part is backed up, and on whom. That each loser is sent only one stop, when it acts on it,
+  and that in a whole cluster no stop ends work that's still wanted.
+- That runs without `--backup` are as they were before it, and the counts that `--costs` prints.
 - That a write costs at most 6 times as much in a run of 160,000 ticks as in one of 10,000.
 - The network, the faults, the customers, and that a seed repeats its run.
 - The options, the exit code, and the events and numbers that are printed.

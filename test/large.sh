@@ -17,3 +17,5 @@ check 400000 --owners 50 --helpers 100
 check 655350 --owners 1 --writes 65535 --ticks 10
 check 160000 --ticks 20000 --keys 4294967295 --stalls 100 --loss 30 --repeats 50 --delay 25
 check 16000 --keys 1 --snapshots 1000
+check 400000 --ticks 50000 --helpers 32 --stalls 40 --backup 0 --costs
+check 400000 --owners 50 --helpers 300 --stalls 100 --repeats 50 --delay 25 --backup 0 --costs
