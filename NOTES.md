@@ -30,7 +30,8 @@
 - Level 1's share is 2,048 entries, and each deeper level's is 4 times the last. A level that's over
   its share sends down the file with the oldest entry. Nothing is merged into a level that has more
   than twice its share.
-- A merge has one part for each 512 entries. One key's entries are never split between parts or files.
+- A merge has one part for each 512 entries. One key's entries are never split between parts or
+  files.
 - Any node merges 25 entries in a tick, and does one part at a time. Every node can read every file,
   so a message takes no longer for a large part.
 - Helpers offer themselves to every owner, and serve the first to ask. They report every 5 ticks.
@@ -59,7 +60,8 @@
   that merging it takes.
 - A late part is also given to the idle helper with the newest offer, of those that don't have it.
   If no helper can be asked and writers are paused, the owner takes it, unless it's already merging.
-- At most three workers have a part at once. A merge whose inputs have been replaced gets no backups.
+- At most three workers have a part at once. A merge whose inputs have been replaced gets no
+  backups.
 - In each tick, parts that nobody has are handed out first. Backups follow, oldest merge first, in
   the order of its parts.
 - A silent or busy helper loses the part, and the others carry on. The limits of 3 silences, 50
@@ -71,13 +73,13 @@
   the order that they were given the part. No other stops are sent, not even for an abandoned merge.
   The network treats a stop like any message.
 - A helper acts on a stop after that tick's merging, or if it's stalled, in its first tick after the
-  stall. It drops the part and any fault still to come in it, and offers itself at once. It ignores a
-  stop for work that it doesn't have.
+  stall. It drops the part and any fault still to come in it, and offers itself at once. It ignores
+  a stop for work that it doesn't have.
 
 ### With `--costs`
 - A helper's tick is down if it's crashed or stalled. Otherwise it's used if spent merging an answer
-  that was installed, and wasted if spent on any other merging. The rest are idle, including the tick
-  in which an idle helper takes an order.
+  that was installed, and wasted if spent on any other merging. The rest are idle, including the
+  tick in which an idle helper takes an order.
 - If a repeated order makes a helper merge a part twice, at most one of those counts as used.
 - Backups counts those given out, the owners' own included. Won counts those whose answer was kept,
   whatever then became of the merge.
