@@ -1,9 +1,8 @@
 # Notes
 
 ## Open questions about the spec
-- In what order should a helper take a stop and an order that it reads in the same tick? It takes
-  them as they arrived. So an order that's ahead of the stop is turned down, and a stop that has
-  overtaken its own order is ignored, and the part is merged for nothing.
+- When should level 0 be merged with `--pause` 1, 2 or 3? If it waited for 4 files, writers would be
+  paused for good, against rule 6. So it's due as soon as it has N, and counts as backlog from then.
 
 ## Rules that must always hold
 1. A read finds the last thing that was written to its key, as of now or as of its snapshot.
@@ -20,13 +19,17 @@
 9. A stop, however late or repeated, ends only the attempt that it was sent for.
 10. Without `--backup`, no part is backed up and no stop is sent. `--costs` only adds its lines,
     whose four counts add up to the helpers times the run's length.
+11. Writers are paused just while level 0 has `--pause` files, and it never has more.
+12. A run without `--pause` is the same as one with `--pause 8`, and as it was before that option.
 
 ## Other rules
 - Owners don't crash, and save nothing. Helpers neither lie nor hang for ever, so rules 5, 6 and 8
   are about honest ones, and an owner doesn't check the entries in a result.
 - A replaced helper's answer is rejected even if it would fit.
-- Every 256 writes make a file in level 0, which is due to be merged at 4 files. Writers are paused
-  while it has 8. Their writes wait, and none is refused.
+- Every 256 writes make a file in level 0. It's due to be merged at 4 files, or at `--pause` files if
+  that's fewer, and all of its files go down together.
+- A paused writer's writes wait, and none is refused. The line for a pause gives the limit, as in
+  "has 12 files" or "has 1 file".
 - Level 1's share is 2,048 entries, and each deeper level's is 4 times the last. A level that's over
   its share sends down the file with the oldest entry. Nothing is merged into a level that has more
   than twice its share.
@@ -75,6 +78,8 @@
 - A helper acts on a stop after that tick's merging, or if it's stalled, in its first tick after the
   stall. It drops the part and any fault still to come in it, and offers itself at once. It ignores
   a stop for work that it doesn't have.
+- A helper takes stops and orders in the order that they arrived. So an order that's ahead of a stop
+  is turned down, and a stop that has overtaken its own order is ignored.
 
 ### With `--costs`
 - A helper's tick is down if it's crashed or stalled. Otherwise it's used if spent merging an answer
