@@ -1,4 +1,3 @@
-import ./plans
 import ./runs { Key }
 import ./tables { Table }
 import ./parts
@@ -52,7 +51,7 @@ fn run(scenario: Scenario) -> (Cluster, List<Event>) {
 
     // An owner with nothing under way has nothing due, so it's never left paused and idle.
     for site in cluster.sites {
-      if site.owner.is_settled() { expect plans.backlog(site.owner.db.files) == 0 }
+      if site.owner.is_settled() { expect site.owner.backlog() == 0 }
     }
   }
 
@@ -60,7 +59,7 @@ fn run(scenario: Scenario) -> (Cluster, List<Event>) {
   for site in cluster.sites {
     expect site.customers.counts.wrong_answers == 0
     expect site.owner.db.latest == scenario.write_ticks * scenario.workload.writes_per_tick
-    expect plans.backlog(site.owner.db.files) == 0 and site.owner.paused_since is none
+    expect site.owner.backlog() == 0 and site.owner.paused_since is none
   }
 
   expect_no_answer_from_replaced_helper(story)

@@ -153,6 +153,8 @@ pub fn Owner.new(id: OwnerId, has_helpers: Bool, grace_ticks: u32? = none) -> Ow
 
 pub fn Owner.is_settled(self) -> Bool { @jobs.is_empty() and @own_work is none }
 
+pub fn Owner.backlog(self) -> Int { plans.backlog(@db.files, level_0_pause_files) }
+
 // How many writes it has time for in one tick.
 pub fn Owner.write_capacity(self) -> Int {
   if @own_work is none { writes_per_tick } else { writes_per_tick_while_merging }
@@ -316,7 +318,7 @@ fn Owner.plan_merges(edit self, now: Tick, edit outbox: Outbox) {
   claim outbox.messages == old outbox.messages and @own_work == old @own_work
   claim @has_ended_lost(old outbox.events, outbox.events)
 
-  while plans.choose(@db.files, @reserved_files()) is some(plan) {
+  while plans.choose(@db.files, @reserved_files(), level_0_pause_files) is some(plan) {
     @merges_planned += 1
     outbox.events.push(:planned(Planned {
       merge: @merges_planned,

@@ -376,7 +376,7 @@ test "writers are resumed and the backlog clears, whatever three helpers keep do
   expect owner.paused_since == 0
 
   for now in 0..1000 { owner.tick_among(habits, edit hung, now) }
-  expect owner.paused_since is none and plans.backlog(owner.db.files) == 0
+  expect owner.paused_since is none and owner.backlog() == 0
 }
 
 // The helper is sound, and offers itself again after each part. It's the network that's at fault.
@@ -391,7 +391,7 @@ test "writers are resumed even if every answer is lost and old heartbeats keep a
     if owner.offer(1, now, edit outbox) is some(sent) { heartbeats.push(:working(sent.ticket)) }
   }
 
-  expect owner.paused_since is none and plans.backlog(owner.db.files) == 0
+  expect owner.paused_since is none and owner.backlog() == 0
 }
 
 // What becomes of one order: its heartbeats arrive for a while, and then it ends in some way.
@@ -422,7 +422,7 @@ test "every write is taken and the backlog clears, whatever becomes of each orde
   write_count = 20 * memory_entries
   var owner = Owner(OwnerId(0), true, each(never_back_up, 0)), pending = List<Pending>()
   var now = 0, orders_sent = 0, last_install = 0
-  while owner.db.latest < write_count or plans.backlog(owner.db.files) > 0 {
+  while owner.db.latest < write_count or owner.backlog() > 0 {
     var outbox = Outbox {}
     while owner.db.latest < write_count and owner.paused_since is none {
       owner.write(owner.db.latest * 31 % write_count, 1, now, edit outbox)

@@ -7,6 +7,10 @@ import ./tables { File }
 // Level 0 is merged once it has this many files, since a read has to search all of them.
 pub const level_0_merge_files = 4
 
+// Writers are paused while level 0 has this many files. It can't grow then, so it's due even if
+// that's too few for the rule above.
+pub type PauseFiles = Int where 1 <= it <= 100
+
 // A deeper level is merged once it has more than its share of entries, which grows with each level.
 const level_1_entries = 2048
 const level_growth = 4
@@ -23,14 +27,14 @@ pub data Plan { inputs: List<File>, output_level: Size, ranges: List<KeyRange> }
 pub fn entry_count(files: [File]) -> Int { files.sum(file => file.run.entries.size) }
 
 // How many entries are due to move down a level. It's 0 just when no merge is due.
-pub fn backlog(files: [File]) -> Int {
+pub fn backlog(files: [File], pause_files: PauseFiles) -> Int {
   var total = 0
-  for level in 0..level_count(files) { total += excess(in_level(files, level), level) }
+  for level in 0..level_count(files) { total += excess(in_level(files, level), level, pause_files) }
   total
 }
 
 // Returns the shallowest merge that's due and needs none of the reserved files.
-pub fn choose(files: [File], reserved: Set<Int>) -> Plan? {
+pub fn choose(files: [File], reserved: Set<Int>, pause_files: PauseFiles) -> Plan? {
   claim if result is some(plan) { merges.divides_all_keys(plan.ranges) }
   claim if result is some(plan) {
     every input in plan.inputs { files.has(input) }
@@ -38,7 +42,7 @@ pub fn choose(files: [File], reserved: Set<Int>) -> Plan? {
 
   for level in 0..level_count(files) {
     free = files.filter(file => file.level == level and not reserved.has(file.id))
-    if excess(free, level) == 0 { continue }
+    if excess(free, level, pause_files) == 0 { continue }
 
     next_level = in_level(files, level + 1)
     if entry_count(next_level) > max_overfill * share(level + 1) { continue }
@@ -65,9 +69,9 @@ fn level_count(files: [File]) -> Int { files.map(file => file.level + 1).max() e
 
 fn in_level(files: [File], level: Size) -> List<File> { files.filter(file => file.level == level) }
 
-fn excess(files: [File], level: Size) -> Int {
+fn excess(files: [File], level: Size, pause_files: PauseFiles) -> Int {
   if level == 0 {
-    return if files.size >= level_0_merge_files { entry_count(files) } else { 0 }
+    return if files.size >= min(level_0_merge_files, pause_files) { entry_count(files) } else { 0 }
   }
 
   max(entry_count(files) - share(level), 0)

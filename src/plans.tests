@@ -6,8 +6,8 @@ fn span(id: Int, level: Size, from: Int, to: Int) -> File {
   file(id, level, List.filled_by(to - from, at => put(from + at, id * 10_000 + at)))
 }
 
-fn chosen_ids(files: [File], reserved: [Int]) -> List<Int>? {
-  (try choose(files, Set.of(reserved))).inputs.map(input => input.id)
+fn chosen_ids(files: [File], reserved: [Int], pause_files: PauseFiles = 8) -> List<Int>? {
+  (try choose(files, Set.of(reserved), pause_files)).inputs.map(input => input.id)
 }
 
 fn crowded_level_0() -> List<File> {
@@ -22,13 +22,26 @@ fn crowded_level_0() -> List<File> {
 
 test "nothing is due in an empty table, or with three files in level 0" {
   files = crowded_level_0()[..each(0, 7)]
-  expect backlog(files) == 0 and chosen_ids(files, []) is none
+  expect backlog(files, 8) == 0 and chosen_ids(files, []) is none
 }
 
 test "level 0 goes down together, with all of level 1 that lies within its keys" {
-  expect backlog(crowded_level_0()) == 40
+  expect backlog(crowded_level_0(), 8) == 40
   expect chosen_ids(crowded_level_0(), []) == [5, 6, 7, 8, 2, 3]
-  expect choose(crowded_level_0(), Set())?.output_level == 1
+  expect choose(crowded_level_0(), Set(), 8)?.output_level == 1
+}
+
+test "level 0 is due at four files, or with fewer if they pause the writers" {
+  (pause_files, due_at) = each((1, 1), (2, 2), (3, 3), (4, 4), (5, 4), (20, 4), (100, 4))
+  for count in 0..=pause_files {
+    files = List.filled_by(count, id => span(id, 0, 0, 10))
+    if count < due_at {
+      expect backlog(files, pause_files) == 0 and chosen_ids(files, [], pause_files) is none
+    } else {
+      expect backlog(files, pause_files) == 10 * count
+      expect chosen_ids(files, [], pause_files) == files.map(input => input.id)
+    }
+  }
 }
 
 test "a merge waits for a reserved file that it needs" {
@@ -39,7 +52,7 @@ test "a merge waits for a reserved file that it needs" {
 
 test "a full level sends down its oldest file that's free to go" {
   files = [span(1, 2, 0, 100), span(4, 1, 1000, 2000), span(2, 1, 0, 1000), span(3, 1, 2000, 2100)]
-  expect backlog(files) == 52
+  expect backlog(files, 8) == 52
   expect chosen_ids(files, []) == [2, 1]
   expect chosen_ids(files, [1]) == [3]
 
@@ -49,8 +62,8 @@ test "a full level sends down its oldest file that's free to go" {
 
 test "each level's share is four times the last" {
   (level, entries) = each((1, 2048), (2, 8192), (3, 32_768))
-  expect backlog([span(1, level, 0, entries)]) == 0
-  expect backlog([span(1, level, 0, entries + 1)]) == 1
+  expect backlog([span(1, level, 0, entries)], 8) == 0
+  expect backlog([span(1, level, 0, entries + 1)], 8) == 1
 }
 
 test "level 0 waits while level 1 has more than twice its share" {

@@ -5,7 +5,6 @@ import ./customers { KeyCount }
 import ./events { OwnerEvent }
 import ./messages { Tick }
 import ./narration
-import ./plans
 
 const first_row_ticks = 50
 const max_rows = 32
@@ -94,7 +93,7 @@ fn Report.sample(self, cluster: Cluster) -> Sample {
 
   Sample {
     tick: cluster.now,
-    backlog: cluster.sites.sum(site => plans.backlog(site.owner.db.files)),
+    backlog: cluster.sites.sum(site => site.owner.backlog()),
     files_per_read: F64(files_searched) / F64(sampled_keys * cluster.sites.size),
     waiting: cluster.sites.sum(site => site.customers.counts.waiting),
     installed: @tallies.sum(tally => tally.installed),

@@ -80,7 +80,7 @@ test "each row and each owner's totals agree with a plain count, in a rough run"
       if cluster.now % 50 != 0 and not cluster.is_finished() { continue }
 
       waiting += 8 * min(cluster.now, 700) - site.owner.db.latest
-      backlog += plans.backlog(site.owner.db.files)
+      backlog += site.owner.backlog()
       for key in 0..3000 by 30 { searched += site.owner.db.read_cost(key) }
     }
 
