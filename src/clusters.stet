@@ -6,6 +6,7 @@ import ./machines { Delivery, Machine, Risks, Trouble }
 import ./messages { HelperId, Message, OwnerId, Tick }
 import ./network { Conditions, Network }
 import ./owners { Outbox, Owner }
+import ./plans { PauseFiles }
 
 pub data Scenario {
   seed: Int,
@@ -16,6 +17,7 @@ pub data Scenario {
   risks: Risks,
   conditions: Conditions,
   grace_ticks: u32? = none,  // How long a part may overrun before it's backed up, if it ever is.
+  pause_files: PauseFiles = owners.default_pause_files,
 }
 
 pub type Event = owner(OwnerId, OwnerEvent) | helper(HelperId, Trouble)
@@ -42,11 +44,12 @@ pub fn Cluster.new(scenario: Scenario) -> Cluster {
     risks,
     conditions,
     grace_ticks,
+    pause_files,
   } = scenario
 
   Cluster {
     sites: List.filled_by(owner_count, id => Site {
-      owner: Owner(OwnerId(id), helper_count > 0, grace_ticks),
+      owner: Owner(OwnerId(id), helper_count > 0, grace_ticks, pause_files),
       customers: Customers(workload, random.stream(seed, 2 * id + 1)),
     }),
     machines: List.filled_by(helper_count, id => {

@@ -19,7 +19,6 @@ pub fn corrupt(edit cluster: Cluster, site: Size, key: Key) {
 }
 
 fn expect_good_shape(db: Table) {
-  expect db.files.count(file => file.level == 0) <= 8
   deeper = db.files
     .filter(file => file.level > 0)
     .sorted_by(file => (file.level, file.run.summary.first_key))
@@ -45,13 +44,17 @@ fn run(scenario: Scenario) -> (Cluster, List<Event>) {
         expect_good_shape(site.owner.db)
       }
 
-      if event is :owner(id, :paused) { expect_good_shape(cluster.sites[Int(id)].owner.db) }
+      if event is :owner(id, :paused(_)) { expect_good_shape(cluster.sites[Int(id)].owner.db) }
       story.push(event)
     }
 
-    // An owner with nothing under way has nothing due, so it's never left paused and idle.
     for site in cluster.sites {
-      if site.owner.is_settled() { expect site.owner.backlog() == 0 }
+      level_0 = site.owner.db.files.count(file => file.level == 0)
+      is_paused = site.owner.paused_since is not none
+      expect level_0 <= scenario.pause_files and is_paused == (level_0 == scenario.pause_files)
+
+      // An owner with nothing under way has nothing due, and is never left paused and idle.
+      if site.owner.is_settled() { expect site.owner.backlog() == 0 and not is_paused }
     }
   }
 
@@ -184,6 +187,20 @@ test "the backlog clears even if the helpers or the network never work" {
   _ = run(Scenario { ..scenario, grace_ticks: 0 })
 }
 
+test "every rule holds while each owner is paused at a low or a high limit" {
+  limit = each(1, 2, 3, 4, 12)
+  (_, story) = run(Scenario {
+    ..usual,
+    write_ticks: 800,
+    workload: Workload { ..usual.workload, writes_per_tick: 8, keys: each(1, 5000) },
+    risks: Risks { crashes: 5, stalls: 100 },
+    grace_ticks: if each(false, true) { 100 } else { none },
+    pause_files: limit,
+  })
+
+  for id in 0..2 { expect story.has(:owner(OwnerId(id), :paused(limit))) }
+}
+
 test "merges stay small under a long overload" {
   workload = Workload { ..usual.workload, writes_per_tick: 8, keys: 4_000_000_000 }
   var cluster =
@@ -257,6 +274,7 @@ test "every rule holds in any small cluster" (
   risks: Risks,
   conditions: Conditions,
   grace_ticks: u8,
+  pause_files: PauseFiles,
 ) {
   set_time_limit(120s)
   keys = match spread {
@@ -275,5 +293,6 @@ test "every rule holds in any small cluster" (
     risks,
     conditions,
     grace_ticks: if each(false, true) { grace_ticks } else { none },
+    pause_files: each(8, pause_files),
   })
 }

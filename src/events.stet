@@ -34,5 +34,5 @@ pub type OwnerEvent =
   | abandoned(merge: Int)
   | installed(Installed)
   | merge_rejected(merge: Int, Misfit)
-  | paused
+  | paused(files: Int)
   | resumed(ticks: Int)

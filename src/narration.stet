@@ -3,7 +3,6 @@ import ./clusters { Event }
 import ./events { Installed, OwnerEvent }
 import ./machines { Trouble }
 import ./messages { HelperId, OwnerId, Tick, Ticket }
-import ./owners
 import ./parts { Worker }
 
 pub const heading = "  tick  node       event"
@@ -49,7 +48,7 @@ fn owner_event(event: OwnerEvent) -> Text {
     :abandoned(merge) => "abandoned merge {merge}: another merge has replaced its inputs"
     :installed(merge) => installed(merge)
     :merge_rejected(merge, misfit) => "REJECTED merge {merge}: {misfit.reason}"
-    :paused => "PAUSED writers: level 0 has {owners.level_0_pause_files} files"
+    :paused(files) => "PAUSED writers: level 0 has {files.with_noun("file", "files")}"
     :resumed(ticks) => "resumed writers after {ticks.with_noun("tick", "ticks")}"
   }
 }

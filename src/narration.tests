@@ -1,10 +1,15 @@
 const ticket = Ticket { merge: 7, part: 1, attempt: 2 }
 
 test "a line has the tick, the node and what happened" {
-  expect line(42, :owner(OwnerId(0), :paused))
+  expect line(42, :owner(OwnerId(0), :paused(8)))
     == "    42  owner 1    PAUSED writers: level 0 has 8 files"
   expect line(9, :helper(HelperId(2), Trouble { fault: :crash, from: 9, until: 50 }))
     == "     9  helper 3   crashed, and is down until tick 50"
+}
+
+test "a pause gives the limit" {
+  expect owner_event(:paused(12)) == "PAUSED writers: level 0 has 12 files"
+  expect owner_event(:paused(1)) == "PAUSED writers: level 0 has 1 file"
 }
 
 test "a rejection says what was rejected and why" {

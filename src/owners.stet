@@ -10,13 +10,12 @@ import ./parts { Lease, Part, Worker }
 import ./runs { Entry, Key, Sequence }
 import ./tables { File, Table }
 import ./work { Work }
-import ./plans { Plan }
+import ./plans { PauseFiles, Plan }
 
 pub const memory_entries = 256
 const file_entries = 256
 
-// Writers are paused while level 0 has this many files.
-pub const level_0_pause_files = 8
+pub const default_pause_files = 8
 
 const writes_per_tick = 8
 const writes_per_tick_while_merging = 3
@@ -46,6 +45,7 @@ pub type Owner {
   pub readonly backups_won: Int = 0,
   has_helpers: Bool,
   grace_ticks: u32?,  // How long a part may overrun before it's backed up. If none, it never is.
+  pause_files: PauseFiles,  // Writers are paused while level 0 has this many files.
   offers: Map<HelperId, Tick> = Map(),  // When each idle helper last said so.
   jobs: List<Job> = [],
   merges_planned: Int = 0,
@@ -144,16 +144,21 @@ pub type Owner {
     tables.spoils_no_merge(old @db, @db)
   }
 
-pub fn Owner.new(id: OwnerId, has_helpers: Bool, grace_ticks: u32? = none) -> Owner {
+pub fn Owner.new(
+  id: OwnerId,
+  has_helpers: Bool,
+  grace_ticks: u32? = none,
+  pause_files: PauseFiles = default_pause_files,
+) -> Owner {
   claim every key: Key, as_of: Sequence { result.db.get(key, as_of) is none }
   claim result.is_paused_just_if_crowded() and result.wants_own_work()
 
-  Owner { id, has_helpers, grace_ticks }
+  Owner { id, has_helpers, grace_ticks, pause_files }
 }
 
 pub fn Owner.is_settled(self) -> Bool { @jobs.is_empty() and @own_work is none }
 
-pub fn Owner.backlog(self) -> Int { plans.backlog(@db.files, level_0_pause_files) }
+pub fn Owner.backlog(self) -> Int { plans.backlog(@db.files, @pause_files) }
 
 // How many writes it has time for in one tick.
 pub fn Owner.write_capacity(self) -> Int {
@@ -303,14 +308,14 @@ fn Owner.part(self, ticket: Ticket) -> edit Part? {
 }
 
 fn Owner.update_pause(edit self, now: Tick, edit outbox: Outbox) {
-  is_crowded = @db.files.count(file => file.level == 0) >= level_0_pause_files
+  is_crowded = @db.files.count(file => file.level == 0) >= @pause_files
   if @paused_since is some(since) {
     if is_crowded { return }
     @paused_since = none
     outbox.events.push(:resumed(now - since))
   } else if is_crowded {
     @paused_since = now
-    outbox.events.push(:paused)
+    outbox.events.push(:paused(@pause_files))
   }
 }
 
@@ -318,7 +323,7 @@ fn Owner.plan_merges(edit self, now: Tick, edit outbox: Outbox) {
   claim outbox.messages == old outbox.messages and @own_work == old @own_work
   claim @has_ended_lost(old outbox.events, outbox.events)
 
-  while plans.choose(@db.files, @reserved_files(), level_0_pause_files) is some(plan) {
+  while plans.choose(@db.files, @reserved_files(), @pause_files) is some(plan) {
     @merges_planned += 1
     outbox.events.push(:planned(Planned {
       merge: @merges_planned,

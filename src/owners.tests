@@ -60,10 +60,38 @@ test "writers are paused from the eighth file in level 0 until a merge makes roo
   expect owner.paused_since is none
 
   owner.fill(1, 10, edit outbox)
-  expect owner.paused_since == 10 and outbox.events.has(:paused)
+  expect owner.paused_since == 10 and outbox.events.has(:paused(8))
 
   for now in 10..=52 { owner.tick(now, edit outbox) }
   expect owner.paused_since is none and outbox.events.has(:resumed(42))
+}
+
+test "whatever the limit, a pause lasts from the file that reaches it until the first install" {
+  limit = each(1, 2, 3, 4, 5, 20, 100)
+  var owner = Owner(OwnerId(0), false, pause_files: limit), outbox = Outbox {}
+  owner.fill(limit - 1, 0, edit outbox)
+  expect owner.paused_since is none and owner.is_settled() == (limit <= 4)
+
+  owner.fill(1, 0, edit outbox)
+  for now in 0..=42 {
+    is_installed = outbox.events.any(event => event is :installed(_))
+    expect (owner.paused_since is none) == is_installed
+    owner.tick(now, edit outbox)
+  }
+
+  expect owner.paused_since is none
+  expect outbox.events.filter(event => event is :paused(_)) == [:paused(limit)]
+}
+
+test "a higher limit doesn't put off merging, and all of level 0 goes down together" {
+  var owner = Owner(OwnerId(0), false, pause_files: 20), outbox = Outbox {}
+  owner.fill(19, 0, edit outbox)
+  for now in 0..=42 { owner.tick(now, edit outbox) }
+  expect outbox.events.filter_map(event => if event is :planned(plan) {
+    plan.input_ids.size
+  } else {
+    none
+  }) == [4, 15 + 2]
 }
 
 // An order that the owner has sent, and a helper that holds it until the test lets it answer.
@@ -209,6 +237,16 @@ test "the owner merges by itself at once if its writers are paused" {
   owner.fill(4, 1, edit outbox)
   owner.tick(1, edit outbox)
   expect owner.own_work is not none
+}
+
+test "the owner waits for a helper until its own limit is reached" {
+  limit = each(2, 5, 12)
+  var owner = Owner(OwnerId(0), true, pause_files: limit), outbox = Outbox {}
+  for files in 1..=limit {
+    owner.fill(1, files, edit outbox)
+    owner.tick(files, edit outbox)
+    expect (owner.own_work is not none) == (files == limit)
+  }
 }
 
 test "the owner keeps a part that has lost three helpers" {
@@ -379,6 +417,18 @@ test "writers are resumed and the backlog clears, whatever three helpers keep do
   expect owner.paused_since is none and owner.backlog() == 0
 }
 
+test "writers are resumed at any limit, whatever the helpers keep doing" {
+  habits = List.filled(3, each(Habit.all))
+  limit = each(1, 3, 4, 20)
+  var owner = Owner(OwnerId(0), true, each(never_back_up, 0), limit), outbox = Outbox {}
+  var hung = Map<HelperId, Ticket>()
+  owner.fill(limit, 0, edit outbox)
+  expect owner.paused_since == 0
+
+  for now in 0..1000 { owner.tick_among(habits, edit hung, now) }
+  expect owner.paused_since is none and owner.backlog() == 0
+}
+
 // The helper is sound, and offers itself again after each part. It's the network that's at fault.
 test "writers are resumed even if every answer is lost and old heartbeats keep arriving" {
   var owner = with_merge_due(each(never_back_up, 0))
@@ -523,6 +573,18 @@ test "the owner backs up a part only if writers are paused and no helper is idle
   expect placings(owner.orders_at(23, [3], edit outbox)) == [(1, 0, 3)]
   own = Ticket { merge: 1, part: 1, attempt: 2 }
   expect outbox.events.last() == :backed_up(own, :owner) and owner.own_work?.ticket == own
+}
+
+test "the owner backs up a part once its own limit is reached" {
+  limit = each(5, 12)
+  var owner = Owner(OwnerId(0), true, 0, limit), outbox = Outbox {}
+  owner.fill(4, 0, edit outbox)
+  expect owner.orders_at(0, [1, 2], edit outbox).size == 2
+  for files in 5..=limit {
+    owner.fill(1, 22, edit outbox)
+    expect owner.orders_at(22, [], edit outbox).is_empty()
+    expect (owner.own_work is not none) == (files == limit)
+  }
 }
 
 test "an owner that's merging backs up nothing else" {

@@ -80,7 +80,7 @@ fn Tally.count(edit self, event: OwnerEvent) {
     :abandoned(_) => @merges_abandoned += 1
     :answer_rejected(_, _, _) => @answers_rejected += 1
     :backed_up(_, _) => @backups += 1
-    :paused => @pauses += 1
+    :paused(_) => @pauses += 1
     :planned(_) | :assigned(_, _) | :helper_lost(_, _) | :overdue(_) | :resumed(_) => {}
   }
 }

@@ -104,7 +104,7 @@ test "each row and each owner's totals agree with a plain count, in a rough run"
     })
 
     counts = [
-      own.count(event => event is :paused),
+      own.count(event => event is :paused(_)),
       ticks_paused[id],
       ticks_merging[id],
       own.count(event => event is :installed(_)),
