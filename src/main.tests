@@ -45,6 +45,9 @@ test "a number that's out of range is refused" with scenarios {
       "--backup=-1",
       "--backup 4294967296",
       "--backup 1.5",
+      "--pause=0",
+      "--pause=101",
+      "--pause 1.5",
     ] {
       run = run_command(arguments)
       expect run.exit_code == 2
@@ -67,7 +70,7 @@ test "a range in a refusal is just the one that's allowed, for every option" wit
     help = run_command("--help").stdout
     options = help.lines()
       .filter_map(line => line.trim().cut_text(" N ").1.map(_ => line.trim().cut(' ').0))
-    expect options.size == 14
+    expect options.size == 15
 
     for option in options.filter(name => name != "--seed") {
       refusal = run_command("{option} {out_of_range}").stderr
@@ -160,6 +163,7 @@ test "each option reaches its own place in the scenario" {
     loss: 22,
     repeats: 23,
     backup: 24,
+    pause: 25,
     costs: false,
     verbose: false,
     quiet: false,
@@ -174,6 +178,7 @@ test "each option reaches its own place in the scenario" {
     risks: Risks { crashes: 19, stalls: 20 },
     conditions: Conditions { max_delay: 21, loss: 22, repeats: 23 },
     grace_ticks: 24,
+    pause_files: 25,
   }
 }
 
@@ -329,3 +334,55 @@ test "a paused owner backs up a part itself" with scenarios {
 }
 
 test "--costs works without --backup" with scenarios { expect_output("-q --costs", default_costs) }
+
+const pause_4: [u8] = embed "golden/pause_4.txt"
+const pause_12: [u8] = embed "golden/pause_12.txt"
+const pause_5_backup: [u8] = embed "golden/pause_5_backup.txt"
+const pause_6: [u8] = embed "golden/pause_6.txt"
+const pause_100: [u8] = embed "golden/pause_100.txt"
+
+const one_key = "--owners 1 --writes 8 --keys 1 --deletes 0 --snapshots 0 --crashes 0 --delay 1 --loss 0 --repeats 0"
+
+test "--pause 4 pauses writers as soon as a merge is due" with scenarios {
+  expect_output("{one_key} --stalls 0 --helpers 1 --ticks 160 --pause 4 -v", pause_4)
+}
+
+test "with --pause 12, the owner merges by itself at the twelfth file" with scenarios {
+  expect_output("{one_key} --stalls 70 --helpers 2 --ticks 416 --pause 12 --seed 144 -v", pause_12)
+}
+
+test "with --pause 5, the owner backs up a part at the fifth file" with scenarios {
+  expect_output(
+    "{one_key} --stalls 100 --helpers 1 --ticks 192 --pause 5 --backup 10 --costs -v",
+    pause_5_backup,
+  )
+}
+
+test "a lower limit makes writes wait longer" with scenarios {
+  expect_output("-q --pause 6", pause_6)
+}
+
+test "an overload doesn't reach the highest limit" with scenarios {
+  expect_output("-q --pause 100 --helpers 1 --writes 8", pause_100)
+}
+
+test "--pause is 8 by default, and --help says so" with scenarios {
+  with_tool(() => {
+    expect run_command("-q --costs --pause 8").stdout == default_costs.utf8_lossy()
+    expect run_command("-v --pause 8") == run_command("-v")
+    expect run_command("--help").stdout.contains("level 0 has N files (1 to 100) (8 by default)\n")
+  })
+}
+
+test "a run ends with every write taken, even if writers are paused before four files"
+    with scenarios {
+  with_tool(() => {
+    limit = each(1, 2, 3)
+    run = run_command("--ticks 500 --pause {limit}")
+    expect run.exit_code == 0 and run.stdout.contains("PAUSED writers: level 0 has {limit} file")
+    expect column(table_rows(run.stdout, "mean wait"), 2) == [2000, 2000]
+
+    backlogs = column(table_rows(run.stdout, "backlog"), 6)
+    expect backlogs.any(entries => entries >= 256 * limit) and backlogs.last() == 0
+  })
+}
