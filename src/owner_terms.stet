@@ -171,7 +171,8 @@ spec fn is_judged(
 }
 
 spec fn Owner.is_paused_just_if_crowded(self) -> Bool {
-  (@paused_since is not none) == (@db.files.count(file => file.level == 0) >= @pause_files)
+  level_0 = @db.files.count(file => file.level == 0)
+  level_0 <= @pause_files and (@paused_since is not none) == (level_0 == @pause_files)
 }
 
 // Any work that the owner is doing is for an attempt that's still live.

@@ -57,6 +57,9 @@ pub type Owner {
   // Every merge's parts make up the whole of it.
   claim every job in @jobs { merges.divides_all_keys(job.parts.map(part => part.range)) }
 
+  // No merge adds to level 0.
+  claim every job in @jobs { job.output_level > 0 }
+
   // Without backups, no part ever has two workers, so nobody loses a race or is stopped.
   claim if @grace_ticks is none {
     every job in @jobs, part in job.parts { part.leases.size <= 1 }
@@ -72,7 +75,8 @@ pub type Owner {
     }
   }
 
-  // Writers are paused while level 0 is crowded, and at no other time.
+  // Writers are paused just while level 0 is at the limit, and it never goes over.
+  claim every method except [part] { @pause_files == old @pause_files }
   claim every method except [part] {
     if (old self).is_paused_just_if_crowded() { @is_paused_just_if_crowded() }
   }
@@ -151,6 +155,7 @@ pub fn Owner.new(
   pause_files: PauseFiles = default_pause_files,
 ) -> Owner {
   claim every key: Key, as_of: Sequence { result.db.get(key, as_of) is none }
+  claim result.pause_files == pause_files
   claim result.is_paused_just_if_crowded() and result.wants_own_work()
 
   Owner { id, has_helpers, grace_ticks, pause_files }
@@ -590,6 +595,7 @@ fn send_stops(owner: OwnerId, winner: Ticket, losers: [Lease], edit sent: List<M
 }
 
 fn Owner.finish(edit self, job: Job, now: Tick, edit outbox: Outbox) {
+  proved require job.output_level > 0
   claim is_judged(old @db, @db, job.inputs, job.pieces(), job.output_level)
   claim outbox.messages == old outbox.messages and @own_work == old @own_work
   claim @has_ended_lost(old outbox.events, outbox.events)

@@ -35,7 +35,10 @@ pub fn backlog(files: [File], pause_files: PauseFiles) -> Int {
 
 // Returns the shallowest merge that's due and needs none of the reserved files.
 pub fn choose(files: [File], reserved: Set<Int>, pause_files: PauseFiles) -> Plan? {
-  claim if result is some(plan) { merges.divides_all_keys(plan.ranges) }
+  claim if result is some(plan) {
+    plan.output_level > 0 and merges.divides_all_keys(plan.ranges)
+  }
+
   claim if result is some(plan) {
     every input in plan.inputs { files.has(input) }
   }

@@ -295,6 +295,11 @@ pub fn Table.install(edit self, inputs: [File], pieces: [Piece], level: Size) fa
   claim if fails { identical(self, old self) }
   claim if succeeds { is_replaced(old @files, @files, inputs, pieces, level) }
 
+  // A merge into a deeper level adds nothing to level 0.
+  claim if level > 0 {
+    @files.count(file => file.level == 0) <= (old @files).count(file => file.level == 0)
+  }
+
   if @misfit(inputs, pieces) is some(misfit) { fail misfit }
 
   outputs = pieces.flat_map(piece => piece.outputs)
