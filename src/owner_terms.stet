@@ -175,6 +175,13 @@ spec fn Owner.is_paused_just_if_crowded(self) -> Bool {
   level_0 <= @pause_files and (@paused_since is not none) == (level_0 == @pause_files)
 }
 
+// If writers are paused, a merge is under way, and it isn't one that has been found outdated.
+spec fn Owner.is_merging_if_paused(self) -> Bool {
+  if @paused_since is not none {
+    any job in @jobs { job.standing is not :outdated }
+  }
+}
+
 // Any work that the owner is doing is for an attempt that's still live.
 spec fn Owner.wants_own_work(self) -> Bool {
   if @own_work is some(work) {

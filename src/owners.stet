@@ -81,6 +81,13 @@ pub type Owner {
     if (old self).is_paused_just_if_crowded() { @is_paused_just_if_crowded() }
   }
 
+  // Whatever the limit, they're never left paused with no merge to wait for.
+  claim every method except [update_pause, part] {
+    if (old self).is_paused_just_if_crowded() and (old self).is_merging_if_paused() {
+      @is_merging_if_paused()
+    }
+  }
+
   // It never goes on working at a part that it has lost, or one of an abandoned merge.
   claim every method except [receive, part] {
     if (old self).wants_own_work() { @wants_own_work() }
@@ -155,7 +162,7 @@ pub fn Owner.new(
   pause_files: PauseFiles = default_pause_files,
 ) -> Owner {
   claim every key: Key, as_of: Sequence { result.db.get(key, as_of) is none }
-  claim result.pause_files == pause_files
+  claim result.pause_files == pause_files and result.is_merging_if_paused()
   claim result.is_paused_just_if_crowded() and result.wants_own_work()
 
   Owner { id, has_helpers, grace_ticks, pause_files }
@@ -327,6 +334,7 @@ fn Owner.update_pause(edit self, now: Tick, edit outbox: Outbox) {
 fn Owner.plan_merges(edit self, now: Tick, edit outbox: Outbox) {
   claim outbox.messages == old outbox.messages and @own_work == old @own_work
   claim @has_ended_lost(old outbox.events, outbox.events)
+  claim if @is_paused_just_if_crowded() { @is_merging_if_paused() }
 
   while plans.choose(@db.files, @reserved_files(), @pause_files) is some(plan) {
     @merges_planned += 1
@@ -342,6 +350,8 @@ fn Owner.plan_merges(edit self, now: Tick, edit outbox: Outbox) {
 }
 
 fn Owner.reserved_files(self) -> Set<Int> {
+  claim result.is_empty() or any job in @jobs { job.standing is :reserving }
+
   var reserved = Set<Int>()
   for job in @jobs {
     if job.standing is :reserving { reserved.extend(job.inputs.map(file => file.id)) }
@@ -596,6 +606,7 @@ fn send_stops(owner: OwnerId, winner: Ticket, losers: [Lease], edit sent: List<M
 
 fn Owner.finish(edit self, job: Job, now: Tick, edit outbox: Outbox) {
   proved require job.output_level > 0
+  claim if (old self).is_paused_just_if_crowded() { @is_merging_if_paused() }
   claim is_judged(old @db, @db, job.inputs, job.pieces(), job.output_level)
   claim outbox.messages == old outbox.messages and @own_work == old @own_work
   claim @has_ended_lost(old outbox.events, outbox.events)

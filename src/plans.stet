@@ -24,7 +24,11 @@ const sample_spacing = 16
 
 pub data Plan { inputs: List<File>, output_level: Size, ranges: List<KeyRange> }
 
-pub fn entry_count(files: [File]) -> Int { files.sum(file => file.run.entries.size) }
+pub fn entry_count(files: [File]) -> Int {
+  claim (result > 0) == (files.size > 0)
+
+  files.sum(file => file.run.entries.size)
+}
 
 // How many entries are due to move down a level. It's 0 just when no merge is due.
 pub fn backlog(files: [File], pause_files: PauseFiles) -> Int {
@@ -43,15 +47,36 @@ pub fn choose(files: [File], reserved: Set<Int>, pause_files: PauseFiles) -> Pla
     every input in plan.inputs { files.has(input) }
   }
 
+  // If writers are paused, only a merge that's under way can keep another from being chosen.
+  claim if reserved.is_empty() and files.count(file => file.level == 0) >= pause_files {
+    result is not none
+  }
+
+  spec must_choose = reserved.is_empty() and files.count(file => file.level == 0) >= pause_files
   for level in 0..level_count(files) {
+    // A level that's due is only passed over because the next one is due too.
+    invariant if must_choose {
+      any file in files { file.level == level }
+    }
+
+    invariant if must_choose and level > 0 {
+      files.filter(file => file.level == level).sum(file => file.run.entries.size)
+        > level_1_entries * level_growth.power(level - 1)
+    }
+
     free = files.filter(file => file.level == level and not reserved.has(file.id))
+    prove if must_choose { free == files.filter(file => file.level == level) }
     if excess(free, level, pause_files) == 0 { continue }
 
+    prove free.size > 0
     next_level = in_level(files, level + 1)
     if entry_count(next_level) > max_overfill * share(level + 1) { continue }
 
-    for group in groups(files, free, level) {
+    for at, group in groups(files, free, level) {
+      invariant if must_choose { at == 0 }
+
       inputs = group + overlapping(next_level, group)
+      prove every input in inputs { files.has(input) }
       if not inputs.any(file => reserved.has(file.id)) {
         return Plan { inputs, output_level: level + 1, ranges: divide(inputs) }
       }
@@ -64,6 +89,9 @@ pub fn choose(files: [File], reserved: Set<Int>, pause_files: PauseFiles) -> Pla
 // Level 0's files overlap, so they go down together. In a deeper level any one file can go, and
 // taking the one with the oldest entry gives each key range its turn.
 fn groups(files: [File], free: [File], level: Size) -> List<List<File>> {
+  claim if free.size > 0 { result.size > 0 }
+  claim every group in result, file in group { files.has(file) or free.has(file) }
+
   if level == 0 { return [in_level(files, 0)] }
   free.sorted_by(file => file.run.summary.oldest).map(file => [file])
 }
@@ -73,6 +101,8 @@ fn level_count(files: [File]) -> Int { files.map(file => file.level + 1).max() e
 fn in_level(files: [File], level: Size) -> List<File> { files.filter(file => file.level == level) }
 
 fn excess(files: [File], level: Size, pause_files: PauseFiles) -> Int {
+  claim if level == 0 and files.size >= pause_files { result > 0 }
+
   if level == 0 {
     return if files.size >= min(level_0_merge_files, pause_files) { entry_count(files) } else { 0 }
   }
@@ -80,7 +110,11 @@ fn excess(files: [File], level: Size, pause_files: PauseFiles) -> Int {
   max(entry_count(files) - share(level), 0)
 }
 
-fn share(level: Size) -> Int { level_1_entries * level_growth.pow(level - 1) }
+fn share(level: Size) -> Int {
+  claim result > 0
+
+  level_1_entries * level_growth.pow(level - 1)
+}
 
 // Returns the files that reach in between the group's lowest and highest keys. Merging all of those
 // that a level has keeps it free of overlaps.
