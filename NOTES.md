@@ -26,8 +26,8 @@
 - Owners don't crash, and save nothing. Helpers neither lie nor hang for ever, so rules 5, 6 and 8
   are about honest ones, and an owner doesn't check the entries in a result.
 - A replaced helper's answer is rejected even if it would fit.
-- Every 256 writes make a file in level 0. It's due to be merged at 4 files, or at `--pause` files if
-  that's fewer, and all of its files go down together.
+- Every 256 writes make a file in level 0. It's due to be merged at 4 files, or at `--pause` files
+  if that's fewer, and all of its files go down together.
 - A paused writer's writes wait, and none is refused. The line for a pause gives the limit, as in
   "has 12 files" or "has 1 file".
 - Level 1's share is 2,048 entries, and each deeper level's is 4 times the last. A level that's over

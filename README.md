@@ -11,6 +11,7 @@ and the network delays, loses and repeats messages.
     ./mergefarm -q --helpers 1 --writes 8    # the backlog grows, and writers are paused
     ./mergefarm -v --stalls 60 --seed 7      # every plan, and who is given each part
     ./mergefarm --backup 10 --costs          # late parts are raced, and helpers' time is added up
+    ./mergefarm -q --pause 6                 # writers are paused at 6 files in level 0
     ./mergefarm --help
 
 It prints each install, rejection, pause and fault as it happens. These lines are from the first run:
@@ -31,6 +32,11 @@ Then come a timeline for all of the owners together, and each one's totals:
 The first three counts are since the row above, and `rejected` includes both whole merges and single
 answers. `backlog` is the number of entries that are due to be merged down a level. `mean wait`, in
 the totals, is the ticks that a write waited to be taken.
+
+`--pause N` pauses an owner's writers while its level 0 has N files. N is from 1 to 100, and is 8 by
+default. A higher limit makes writes wait less, and a lower one leaves a read fewer files to search.
+Raising it doesn't put off merging, since level 0 is still due at 4 files. With a limit below 4,
+it's due at N files, or else writers would be paused for good.
 
 With `--backup N`, a part that has overrun by more than N ticks is also given to another worker, up
 to three at once. The first answer is kept, and the losers are told to stop. `--costs` adds two last
@@ -93,7 +99,10 @@ writes, messages and ticks arrive.
   Any other stop leaves it unchanged.
 
 **Pauses**
-- Writers are paused just while level 0 has too many files.
+- Writers are paused just while level 0 has as many files as the owner's limit, and it never has
+  more.
+- Whatever the limit, an owner whose writers are paused has a merge under way. That the pause ends
+  is only tested.
 
 ### Where the proofs stop
 - They're about one node, and about calls that return. The rest of a helper's rules, the network and
@@ -101,7 +110,7 @@ writes, messages and ticks arrive.
   that order's result. An owner knows an answer by its ticket, and not by its sender.
 - They rest on a result being made by the real merge code, which its type ensures here. A helper
   that forged one isn't simulated.
-- They don't say that a merge is ever planned, or that an answer ever arrives.
+- They don't say that a merge is planned before writers are paused, or that an answer ever arrives.
 
 ## What's only tested
 - That every write is taken and the backlog clears, even if no message ever arrives, or if any
@@ -112,6 +121,8 @@ writes, messages and ticks arrive.
 - When a part is backed up, and on whom. That each loser is sent only one stop, when it acts on it,
   and that in a whole cluster no stop ends work that's still wanted.
 - That runs without `--backup` are as they were before it, and the counts that `--costs` prints.
+- That `--pause` sets every owner's limit, and that runs without it, or with `--pause 8`, are as
+  they were before it.
 - That a write costs at most 6 times as much in a run of 160,000 ticks as in one of 10,000.
 - The network, the faults, the customers, and that a seed repeats its run.
 - The options, the exit code, and the events and numbers that are printed.

@@ -19,3 +19,8 @@ check 160000 --ticks 20000 --keys 4294967295 --stalls 100 --loss 30 --repeats 50
 check 16000 --keys 1 --snapshots 1000
 check 400000 --ticks 50000 --helpers 32 --stalls 40 --backup 0 --costs
 check 400000 --owners 50 --helpers 300 --stalls 100 --repeats 50 --delay 25 --backup 0 --costs
+check 400000 --ticks 50000 --keys 1000000 --helpers 12 --pause 1
+check 800000 --owners 1 --writes 8 --ticks 100000 --keys 4294967295 --deletes 0 --helpers 2 \
+  --stalls 30 --pause 100
+# It's hard to reach the highest limit, so make sure that this run did.
+test "$(awk '$1 == "owner" { print $5 }' out)" -gt 0

@@ -1,13 +1,15 @@
 #!/bin/sh
 # Without --backup, the built program, $PROGRAM, gives just the runs that it gave before there were
-# backups. The checksums are of that program's output.
+# backups or --pause, whether or not that's given as 8. The checksums are of that program's output.
 set -eu
 
 check() {
   expected=$1
   shift
-  "$PROGRAM" --verbose "$@" > out
-  test "$(cksum < out)" = "$expected" || { echo "this run has changed: $*"; exit 1; }
+  for pause in '' --pause=8; do
+    "$PROGRAM" --verbose $pause "$@" > out
+    test "$(cksum < out)" = "$expected" || { echo "this run has changed: $pause $*"; exit 1; }
+  done
 }
 
 check '163453297 26301' --seed 1
