@@ -61,6 +61,10 @@ million in one table take about a minute.
 These hold of each owner, for any table, any choice of files to merge, and any order in which
 writes, messages and ticks arrive.
 
+A *worker* is a helper or the owner itself. Each time that a worker is given a part of a merge, it
+gets an *order*, which says what to merge, and a *ticket*, which names that attempt. It *has* the
+part until the owner ends the attempt, though a replaced helper may go on merging after that.
+
 **Reads**
 - A read gives the last write to its key, as of now or as of its snapshot. Closing a snapshot leaves
   every other one open.
@@ -73,24 +77,26 @@ writes, messages and ticks arrive.
 - An owner's files change in just two ways: a write adds one file to level 0, or the last answer to
   a merge installs the whole of it. That needs all of its inputs to be still in the table. It
   removes exactly those, and adds the outputs of all of its parts. A rejected merge changes no file.
-- An owner keeps each answer that it was waiting for. It abandons a merge only if one of the inputs
-  has been replaced.
+- An owner keeps each answer that it was waiting for, for as long as that merge lasts.
+- It abandons a merge only if one of the inputs has been replaced. That's proved of writes,
+  snapshots and each of the timed rules. That a merge isn't thrown away as a message arrives, or as
+  the owner finishes a part itself, is only tested.
 - A merge that fits is installed as soon as its last answer arrives. It fits if its inputs are
   current, its parts cover every key once, and it allowed for every open snapshot and for every file
   that might need a marker which it dropped.
-- A merge's parts do cover every key once, and an order allows for all of those snapshots and files.
-  No write, flush or snapshot that comes later makes its result stop fitting. Only an install can.
+- The parts and orders that an owner gives out meet those conditions while the inputs are current.
+  No later write, flush or snapshot makes a result stop fitting. Only an install can.
 
 **Helpers that are replaced**
-- A ticket is given to just one worker, with the order for the part that it names. It never comes to
-  name other work or another worker, and isn't given out again later.
+- A ticket is given to just one worker, with the order for the part that it names. It's never used
+  again, for other work or another worker.
 - Once an attempt has answered or been taken back, or its merge is over, it stays ended. An answer
   with that ticket leaves the owner unchanged.
 - An owner stops work on its own part of a merge that it abandons.
 
 **Backups and stops**
-- At most three workers have a part at once, and none has it twice. An owner with no `--backup`
-  never has two workers on a part.
+- At most three workers have a part at once, and none has it twice. With backups off, only one
+  does.
 - The first answer from a worker that still has the part is kept, and no other takes its place.
   Every other attempt at the part ends then, so a loser's answer is never used.
 - At that moment the owner drops its own work on the part, and sends a stop to each losing helper,
@@ -101,8 +107,8 @@ writes, messages and ticks arrive.
 **Pauses**
 - Writers are paused just while level 0 has as many files as the owner's limit, and it never has
   more.
-- Whatever the limit, an owner whose writers are paused has a merge under way. That the pause ends
-  is only tested.
+- Whatever the limit, an owner whose writers are paused has a merge planned or under way. That it
+  gets done, and that the pause ends, are only tested.
 
 ### Where the proofs stop
 - They're about one node, and about calls that return. The rest of a helper's rules, the network and
@@ -121,8 +127,8 @@ writes, messages and ticks arrive.
 - When a part is backed up, and on whom. That each loser is sent only one stop, when it acts on it,
   and that in a whole cluster no stop ends work that's still wanted.
 - That runs without `--backup` are as they were before it, and the counts that `--costs` prints.
-- That `--pause` sets every owner's limit, and that runs without it, or with `--pause 8`, are as
-  they were before it.
+- That `--pause` and `--backup` reach every owner, and that backups are off without `--backup`.
+- That runs without `--pause`, or with `--pause 8`, are as they were before it.
 - That a write costs at most 6 times as much in a run of 160,000 ticks as in one of 10,000.
 - The network, the faults, the customers, and that a seed repeats its run.
 - The options, the exit code, and the events and numbers that are printed.
