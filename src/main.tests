@@ -386,3 +386,12 @@ test "a run ends with every write taken, even if writers are paused before four 
     expect backlogs.any(entries => entries >= 256 * limit) and backlogs.last() == 0
   })
 }
+
+const many_markers: [u8] = embed "golden/many_markers.txt"
+
+test "over a thousand dropped markers are printed as plain digits" with scenarios {
+  expect_output(
+    "--seed 146468 --owners 1 --ticks 256 --writes 9 --deletes 100 --snapshots 0 --stalls 100 --delay 1",
+    many_markers,
+  )
+}

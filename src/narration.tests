@@ -57,3 +57,7 @@ test "a backup says who has it, and isn't routine" {
   expect owner_event(:backed_up(ticket, :owner)) == "backed up merge 7 part 2 on itself"
   expect not is_routine(:owner(OwnerId(0), :backed_up(ticket, :owner)))
 }
+
+test "a pause of over a thousand ticks is printed as plain digits" {
+  expect owner_event(:resumed(3937)) == "resumed writers after 3937 ticks"
+}
