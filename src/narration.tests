@@ -61,3 +61,46 @@ test "a backup says who has it, and isn't routine" {
 test "a pause of over a thousand ticks is printed as plain digits" {
   expect owner_event(:resumed(3937)) == "resumed writers after 3937 ticks"
 }
+
+// What a script finds if it takes each run of digits for a number.
+fn numbers_in(text: Str) -> List<Int> {
+  text.bytes.split_where(byte => not byte.is_digit()).filter_map(digits => digits.to_int())
+}
+
+type Large = Int where 1000 <= it <= 1_000_000_000_000
+
+test "a script reads every number in every kind of line whole" (n: Large) {
+  (owner, helper) = (OwnerId(n - 1), HelperId(n - 1))
+  attempt = Ticket { merge: n, part: n - 1, attempt: n }
+  part_count = min(n, 2000)
+  owner_events: List<OwnerEvent> = [
+    :planned(events.Planned { merge: n, input_ids: [n, n], output_level: n, part_count: n }),
+    :assigned(attempt, :helper(helper)),
+    :backed_up(attempt, :helper(helper)),
+    :helper_lost(attempt, helper),
+    :answer_rejected(attempt, :helper(helper), :replaced),
+    :overdue(n),
+    :abandoned(n),
+    :installed(Installed {
+      merge: n,
+      output_level: n,
+      workers: List.filled(part_count, Worker.owner),
+      helper_ticks: n,
+      files_in: n,
+      files_out: n,
+      entries_in: n,
+      entries_out: n,
+      markers_dropped: n,
+    }),
+    :merge_rejected(n, :inputs_replaced),
+    :paused(n),
+    :resumed(n),
+  ]
+
+  happened = owner_events.map(event => Event.owner(owner, event))
+    + machines.Fault.all.map(fault => Event.helper(helper, Trouble { fault, from: n, until: n }))
+  for event in happened {
+    numbers = numbers_in(line(n, event).replace("level 0", "level zero"))
+    expect numbers.size >= 3 and numbers.all(number => number == n or number == part_count)
+  }
+}
