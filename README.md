@@ -31,7 +31,7 @@ Then come a timeline for all of the owners together, and each one's totals:
 
 The first three counts are since the row above, and `rejected` includes both whole merges and single
 answers. `backlog` is the number of entries that are due to be merged down a level. `mean wait`, in
-the totals, is the ticks that a write waited to be taken.
+the totals, is the ticks that a write waited to be taken. No number in the output has a separator.
 
 `--pause N` pauses an owner's writers while its level 0 has N files. N is from 1 to 100, and is 8 by
 default. A higher limit makes writes wait less, and a lower one leaves a read fewer files to search.

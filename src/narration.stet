@@ -32,11 +32,15 @@ fn worker_name(worker: Worker) -> Text {
 
 fn part_name(ticket: Ticket) -> Text { "merge {ticket.merge} part {ticket.part + 1}" }
 
+fn counted(count: Int, noun: Str) -> Text {
+  if count == 1 { "1 {noun}" } else { "{count} {noun}s" }
+}
+
 fn owner_event(event: OwnerEvent) -> Text {
   match event {
     :planned(plan) => {
       ids = plan.input_ids.map(id => "#{id}").join(" ")
-      "planned merge {plan.merge} into level {plan.output_level}, in {plan.part_count.with_noun("part", "parts")}: {ids}"
+      "planned merge {plan.merge} into level {plan.output_level}, in {counted(plan.part_count, "part")}: {ids}"
     }
     :assigned(ticket, worker) => "gave {part_name(ticket)} to {worker_name(worker)}"
     :backed_up(ticket, worker) => "backed up {part_name(ticket)} on {worker_name(worker)}"
@@ -48,19 +52,19 @@ fn owner_event(event: OwnerEvent) -> Text {
     :abandoned(merge) => "abandoned merge {merge}: another merge has replaced its inputs"
     :installed(merge) => installed(merge)
     :merge_rejected(merge, misfit) => "REJECTED merge {merge}: {misfit.reason}"
-    :paused(files) => "PAUSED writers: level 0 has {files.with_noun("file", "files")}"
-    :resumed(ticks) => "resumed writers after {ticks.with_noun("tick", "ticks")}"
+    :paused(files) => "PAUSED writers: level 0 has {counted(files, "file")}"
+    :resumed(ticks) => "resumed writers after {counted(ticks, "tick")}"
   }
 }
 
 fn installed(merge: Installed) -> Text {
   var text = "installed merge {merge.merge} in level {merge.output_level}: "
-  text += merge.workers.size.with_noun("part", "parts")
+  text += counted(merge.workers.size, "part")
   own_parts = merge.workers.count(worker => worker is :owner)
   if own_parts > 0 { text += " ({own_parts} by itself)" }
   text += ", {merge.files_in} -> {merge.files_out} files, {merge.entries_in} -> {merge.entries_out} entries"
   if merge.markers_dropped > 0 {
-    text += ", {merge.markers_dropped.with_noun("marker", "markers")} dropped"
+    text += ", {counted(merge.markers_dropped, "marker")} dropped"
   }
 
   text
