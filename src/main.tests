@@ -63,6 +63,20 @@ test "too many owners are refused with the range that's allowed" with scenarios 
   })
 }
 
+fn is_refused_as_too_large(arguments: Str) -> Bool {
+  run = run_command(arguments)
+  run.exit_code == 2
+    and run.stdout == ""
+    and ["--owners", "--helpers", " 1000000 "].all(text => run.stderr.contains(text))
+}
+
+test "more than a million pairs of an owner and a helper are refused" with scenarios {
+  with_tool(() => {
+    expect is_refused_as_too_large("-q --owners 65535 --helpers 65535 --ticks 0")
+    expect is_refused_as_too_large("-q --owners 16 --helpers 62501 --ticks 1")
+  })
+}
+
 // With both -q and -v, a number that's allowed gets as far as that refusal, and starts no run.
 test "a range in a refusal is just the one that's allowed, for every option" with scenarios {
   with_tool(() => {
