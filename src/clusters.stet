@@ -8,6 +8,10 @@ import ./network { Conditions, Network }
 import ./owners { Outbox, Owner }
 import ./plans { PauseFiles }
 
+// The most that owners times helpers may be. Each idle helper sends an offer to every owner, so
+// every such pair takes memory.
+pub const max_pairs = 1_000_000
+
 pub data Scenario {
   seed: Int,
   owner_count: Size,
@@ -35,6 +39,8 @@ pub type Cluster {
 // Everything random has a generator of its own, so that the same seed gives the same writes
 // whatever the helpers and the network do.
 pub fn Cluster.new(scenario: Scenario) -> Cluster {
+  proved require scenario.owner_count * scenario.helper_count <= max_pairs
+
   Scenario {
     seed,
     owner_count,

@@ -99,6 +99,20 @@ test "a range in a refusal is just the one that's allowed, for every option" wit
   })
 }
 
+// Here too, -q with -v keeps a cluster that's allowed from being run.
+test "a cluster is refused for its size just if owners times helpers is over a million" (
+  owner_count: OwnerCount,
+  any_count: u16,
+) with scenarios {
+  with_tool(() => {
+    most = 1_000_000 / owner_count
+    for helper_count in [Int(any_count), most, most + 1].filter(count => count <= 65_535) {
+      expect is_refused_as_too_large("-q -v --owners {owner_count} --helpers {helper_count}")
+        == (helper_count > most)
+    }
+  })
+}
+
 fn column(rows: [List<Text>], at: Int) -> List<Int> {
   rows.map(row => row[at].to_int() else panic("a cell isn't a whole number"))
 }
