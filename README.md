@@ -50,6 +50,10 @@ A helper's tick is *used* if it went into an answer that was installed, *wasted*
 other merging, and *down* during a crash or a stall. A backup has *won* if its answer was kept.
 NOTES.md has the exact rules.
 
+Owners times helpers may be at most 1000000, since each idle helper sends an offer to every owner.
+More is a bad option. A very long `--delay` takes more memory, since messages are held until they
+arrive.
+
 The exit code is 2 for a bad option. It's 1 if a simulated customer got a wrong answer, which would
 be a bug.
 

@@ -15,7 +15,7 @@ type OwnerCount = Int where 1 <= it <= 65_535
 data Options {
   seed: Int = 1,  // the same seed and options give the same run
   owners: OwnerCount = 2,  // nodes that each own a table
-  helpers: u16 = 4,  // nodes that merge for them
+  helpers: u16 = 4,  // nodes that merge for them; owners times helpers may be at most 1000000
   ticks: u32 = 2000,  // how long new writes keep arriving
   writes: u16 = 4,  // writes for each owner in each tick; it can take 8, or 3 while it merges
   keys: KeyCount = 10_000,  // different keys in each table
@@ -31,7 +31,9 @@ data Options {
   costs: Bool,  // also show what the helpers' time bought, and how many backups won
   verbose: Bool,  // also show each plan, and who is given each part
   quiet: Bool,  // leave out the events, and show only the tables
-} where not (verbose and quiet), "--verbose and --quiet can't be used together"
+}
+  where owners * helpers <= clusters.max_pairs, "--owners times --helpers may be at most 1000000",
+    not (verbose and quiet), "--verbose and --quiet can't be used together"
 
 Options is cli.Cli { verbose as "-v --verbose", quiet as "-q --quiet" }
 

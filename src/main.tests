@@ -113,6 +113,12 @@ test "a cluster is refused for its size just if owners times helpers is over a m
   })
 }
 
+test "--help gives the limit on owners times helpers" with scenarios {
+  with_tool(() => {
+    expect run_command("--help").stdout.contains("owners times helpers may be at most 1000000 ")
+  })
+}
+
 fn column(rows: [List<Text>], at: Int) -> List<Int> {
   rows.map(row => row[at].to_int() else panic("a cell isn't a whole number"))
 }
