@@ -429,3 +429,21 @@ test "over a thousand dropped markers are printed as plain digits" with scenario
     many_markers,
   )
 }
+
+const two_owners: [u8] = embed "golden/two_owners.txt"
+const three_owners: [u8] = embed "golden/three_owners.txt"
+const four_owners_backup: [u8] = embed "golden/four_owners_backup.txt"
+
+const one_helper = "--helpers 1 --writes 8 --keys 1 --deletes 0 --snapshots 0 --crashes 0 --stalls 0 --delay 1 --loss 0 --repeats 0"
+
+test "of two owners that ask together, the loser wins the next tie" with scenarios {
+  expect_output("{one_helper} --owners 2 --ticks 256 -v", two_owners)
+}
+
+test "three owners take turns at one helper" with scenarios {
+  expect_output("{one_helper} --owners 3 --ticks 384 -v", three_owners)
+}
+
+test "owners take turns while their parts are backed up" with scenarios {
+  expect_output("-q --owners 4 --helpers 12 --stalls 60 --backup 5 --costs", four_owners_backup)
+}
