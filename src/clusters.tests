@@ -296,3 +296,78 @@ test "every rule holds in any small cluster" (
     pause_files: each(8, pause_files),
   })
 }
+
+// Several busy owners, on a network that delivers every message at the next tick, in order.
+fn rivalry(owner_count: Size, helper_count: Size) -> Scenario {
+  Scenario {
+    ..usual,
+    owner_count,
+    helper_count,
+    write_ticks: 700,
+    workload: Workload { writes_per_tick: 8, keys: 300, deletes: 20, snapshots: 0 },
+    conditions: Conditions { max_delay: 1, loss: 0, repeats: 0 },
+  }
+}
+
+// The messages that will arrive in the next step.
+fn Cluster.arriving(self) -> List<Message> {
+  var network = copy @network
+  network.deliver(@now)
+}
+
+type Rivals = Int where 2 <= it <= 6
+type Helpers = Int where 1 <= it <= 8
+
+test "an owner is never first ahead of a rival twice, unless the rival was first in between" (
+  seed: Int,
+  owner_count: Rivals,
+  helper_count: Helpers,
+  risks: Risks,
+  grace_ticks: u8?,
+) {
+  set_time_limit(120s)
+  var cluster = Cluster(Scenario {
+    ..rivalry(owner_count, helper_count),
+    seed,
+    risks,
+    grace_ticks: grace_ticks.map(ticks => u32(ticks)),
+  })
+
+  var has_beaten = Set<(OwnerId, OwnerId)>()
+  while not cluster.is_finished() {
+    _ = cluster.step()
+    askers = Set.of(cluster.arriving().filter_map(message => {
+      if message is :to_helper(_, owner, :merge(_, _)) { owner } else { none }
+    })).keys()
+
+    if askers.size < 2 { continue }
+    first = askers[0]
+    has_beaten.retain(((_, loser)) => loser != first)
+    for rival in askers[1..] {
+      expect not has_beaten.has((first, rival))
+      has_beaten.add((first, rival))
+    }
+  }
+}
+
+// With one key and no faults, every merge is alike, so luck can't hide a bias or explain one.
+test "owners with the same workload get about the same share of too few helpers" {
+  (owner_count, helper_count) = each((4, 1), (5, 1), (7, 2), (11, 3))
+  var cluster = Cluster(Scenario {
+    ..rivalry(owner_count, helper_count),
+    write_ticks: 5000,
+    workload: Workload { writes_per_tick: 8, keys: 1, deletes: 0, snapshots: 0 },
+    risks: Risks { crashes: 0, stalls: 0 },
+    grace_ticks: if each(false, true) { 0 } else { none },
+  })
+
+  var shares = List.filled(owner_count, 0)
+  while cluster.now < 5000 {
+    for event in cluster.step() {
+      if event is :owner(id, :installed(merge)) { shares[Int(id)] += merge.helper_ticks }
+    }
+  }
+
+  mean = shares.sum() / owner_count
+  for share in shares { expect (share - mean).abs() < mean / 5 }
+}
