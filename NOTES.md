@@ -14,13 +14,16 @@
 5. An answer from a helper that has been replaced is never used.
 6. Writers may be paused, but never for good: whatever the helpers and the network do, every write
    is taken in the end, and the backlog clears.
-7. The same options give the same run.
+7. The same options give the same run. A seed gives each owner the same writes, whatever the helpers
+   and the network do.
 8. However many workers race for a part, only one answer is kept, and a loser's is never used.
 9. A stop, however late or repeated, ends only the attempt that it was sent for.
 10. Without `--backup`, no part is backed up and no stop is sent. `--costs` only adds its lines,
     whose four counts add up to the helpers times the run's length.
 11. Writers are paused just while level 0 has `--pause` files, and it never has more.
-12. A run without `--pause` is the same as one with `--pause 8`, and as it was before that option.
+12. A run without `--pause` is the same as one with `--pause 8`.
+13. Owners take turns: no owner gets more of the helpers because of its number.
+14. Taking turns changes no run that has one owner, or no helpers.
 
 ## Other rules
 - Owners don't crash, and save nothing. Helpers neither lie nor hang for ever, so rules 5, 6 and 8
@@ -56,7 +59,14 @@
 - Keys are chosen evenly. A snapshot lasts up to 600 ticks, and then another is opened.
 - After `--ticks`, the run goes on, faults and all, until every write is taken and no merge is due
   or under way.
-- A seed gives each owner the same writes, whatever the helpers and the network do.
+
+### Taking turns
+- The queue starts in order of number. Each owner's own messages keep their order, and the helpers'
+  messages follow all of the owners'.
+- The queue changes only after a tick in which two or more owners sent an order. It makes no
+  difference which helpers were asked, or whether the orders arrive. A backup's order counts, and a
+  stop doesn't.
+- Events and totals are printed by owner number, whatever the queue's order.
 
 ### With `--backup N`
 - A part is late when only helpers have it, and each has had it for more than N ticks plus the ticks

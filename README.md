@@ -14,24 +14,30 @@ and the network delays, loses and repeats messages.
     ./mergefarm -q --pause 6                 # writers are paused at 6 files in level 0
     ./mergefarm --help
 
-It prints each install, rejection, pause and fault as it happens. These lines are from the first run:
+It prints each install, rejection, pause and fault as it happens. These lines are from `--pause 6`:
 
-      1249  owner 2    released the inputs of merge 7, which is overdue
-      1299  owner 2    REJECTED merge 8: another merge has replaced its inputs
-      1535  owner 1    PAUSED writers: level 0 has 8 files
-      1547  owner 1    installed merge 10 in level 1: 6 parts, 14 -> 17 files, 3491 -> 3382 entries, 9 markers dropped
-      1547  owner 1    resumed writers after 12 ticks
+      1407  owner 1    PAUSED writers: level 0 has 6 files
+      1430  owner 1    released the inputs of merge 9, which is overdue
+      1536  owner 1    installed merge 10 in level 1: 6 parts (2 by itself), 14 -> 17 files, 3484 -> 3395 entries
+      1536  owner 1    resumed writers after 129 ticks
+      1624  owner 1    REJECTED merge 9: another merge has replaced its inputs
 
 Then come a timeline for all of the owners together, and each one's totals:
 
     tick  installed  rejected  ticks paused  writes waiting  files/read  backlog  change
-    1500          4         0             0               0         6.2     1792    -768  ##################
-    1600          2         0            12               0         5.3     2575    +783  ##########################
-    1700         10         1             0               0         4.3     1024   -1551  ##########
+    1500          0         0            93             368         5.7     1536    +256  ##################
+    1600          5         0            36             256         4.8     1822    +286  ######################
+    1700          3         1            37             144         6.3     2560    +738  ##############################
 
 The first three counts are since the row above, and `rejected` includes both whole merges and single
 answers. `backlog` is the number of entries that are due to be merged down a level. `mean wait`, in
 the totals, is the ticks that a write waited to be taken. No number in the output has a separator.
+
+A helper serves the first order to arrive, so owners take turns at being first. They stand in a
+queue, and each tick's messages go onto the network in its order. When two or more have sent an
+order, the one of those that's nearest the front moves to the back. One run can still be unlucky for
+an owner, so average over seeds. For `-q --owners 8 --ticks 20000 --delay 1`, over seeds 1 to 20,
+each owner's mean wait averages between 399 and 461 ticks.
 
 `--pause N` pauses an owner's writers while its level 0 has N files. N is from 1 to 100, and is 8 by
 default. A higher limit makes writes wait less, and a lower one leaves a read fewer files to search.
@@ -41,10 +47,10 @@ it's due at N files, or else writers would be paused for good.
 With `--backup N`, a part that has overrun by more than N ticks is also given to another worker, up
 to three at once. The first answer is kept, and the losers are told to stop. `--costs` adds two last
 lines. For `-q --ticks 20000 --helpers 32 --stalls 40`, `--backup 10` cuts the ticks paused from
-19,951 to 223, and they read:
+19826 to 45, and they read:
 
-    Helper ticks used: 40159. Wasted: 26173. Down: 260108. Idle: 319672.
-    Backups: 904. Won: 517.
+    Helper ticks used: 39842. Wasted: 27445. Down: 263936. Idle: 314121.
+    Backups: 944. Won: 491.
 
 A helper's tick is *used* if it went into an answer that was installed, *wasted* if it went into any
 other merging, and *down* during a crash or a stall. A backup has *won* if its answer was kept.
@@ -130,9 +136,11 @@ part until the owner ends the attempt, though a replaced helper may go on mergin
 - The choice of merges, the sizes of their parts, who is given each, and when helpers are replaced.
 - When a part is backed up, and on whom. That each loser is sent only one stop, when it acts on it,
   and that in a whole cluster no stop ends work that's still wanted.
-- That runs without `--backup` are as they were before it, and the counts that `--costs` prints.
+- That owners take turns, and that those with the same workload fare about the same.
+- The counts that `--costs` prints.
 - That `--pause` and `--backup` reach every owner, and that backups are off without `--backup`.
-- That runs without `--pause`, or with `--pause 8`, are as they were before it.
+- That a run without `--pause` is the same as one with `--pause 8`.
+- That runs with one owner or no helpers are as they were before `--backup`, `--pause` and turns.
 - That a write costs at most 6 times as much in a run of 160,000 ticks as in one of 10,000.
 - The network, the faults, the customers, and that a seed repeats its run.
 - The options, the exit code, and the events and numbers that are printed.
@@ -149,5 +157,5 @@ on closing a snapshot that isn't open, or on a ticket for a part that its merge 
 | An owner's rules | owners, owner_terms, jobs, parts, plans |
 | A helper's rules | helpers, work |
 | What nodes say | messages, events |
-| The simulated world | clusters, network, machines, customers |
+| The simulated world | clusters, turns, network, machines, customers |
 | The command | main, narration, reports |

@@ -3,10 +3,11 @@ import random
 import ./customers { Customers, Workload }
 import ./events { OwnerEvent }
 import ./machines { Delivery, Machine, Risks, Trouble }
-import ./messages { HelperId, Message, OwnerId, Tick }
+import ./messages { HelperId, OwnerId, Tick }
 import ./network { Conditions, Network }
 import ./owners { Outbox, Owner }
 import ./plans { PauseFiles }
+import ./turns { Queue }
 
 // The most that owners times helpers may be. Each idle helper sends an offer to every owner, so
 // every such pair takes memory.
@@ -33,6 +34,7 @@ pub type Cluster {
   pub readonly sites: List<Site>,
   pub readonly network: Network,
   pub readonly machines: List<Machine>,
+  queue: Queue,
   write_ticks: Tick,
 }
 
@@ -62,6 +64,7 @@ pub fn Cluster.new(scenario: Scenario) -> Cluster {
       Machine(HelperId(id), owner_count, risks, random.stream(seed, 2 * id + 2))
     }),
     network: Network(conditions, random.stream(seed, 0)),
+    queue: Queue(owner_count),
     write_ticks,
   }
 }
@@ -74,7 +77,7 @@ pub fn Cluster.is_finished(self) -> Bool {
 
 // Runs every node for one tick, and returns what happened.
 pub fn Cluster.step(edit self) -> List<Event> {
-  var happened = List<Event>(), outgoing = List<Message>()
+  var happened = List<Event>()
   var outboxes = List.filled(@sites.size, Outbox {})
 
   for message in take @network.deliver(@now) {
@@ -92,9 +95,9 @@ pub fn Cluster.step(edit self) -> List<Event> {
     site.owner.tick(@now, edit outbox)
     site.customers.tick(edit site.owner, @now, edit outbox)
     for event in outbox.events.take() { happened.push(:owner(OwnerId(id), event)) }
-    outgoing.append(outbox.messages.take())
   }
 
+  var outgoing = @queue.line_up(outboxes)
   for id, edit machine in @machines {
     if machine.tick(@now, edit outgoing) is some(trouble) {
       happened.push(:helper(HelperId(id), trouble))

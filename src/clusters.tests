@@ -1,3 +1,4 @@
+import ./messages { Message }
 import ./runs { Key }
 import ./tables { Table }
 import ./parts
@@ -255,8 +256,9 @@ test "a seed ends with the same data, whatever the helpers do" {
     workload: Workload { ..usual.workload, writes_per_tick: 8 },
   }
 
-  helped = run(busy).0.sites[0].owner.db
-  alone = run(Scenario { ..busy, helper_count: 0 }).0.sites[0].owner.db
+  site = each(0, 1)
+  helped = run(busy).0.sites[site].owner.db
+  alone = run(Scenario { ..busy, helper_count: 0 }).0.sites[site].owner.db
   for key in 0..5000 {
     expect helped.get(key, helped.latest) == alone.get(key, alone.latest)
   }

@@ -1,6 +1,5 @@
 #!/bin/sh
-# Without --backup, the built program, $PROGRAM, gives just the runs that it gave before there were
-# backups or --pause, whether or not that's given as 8. The checksums are of that program's output.
+# Pins whole runs of the built program, $PROGRAM, each with and without --pause=8.
 set -eu
 
 check() {
@@ -12,9 +11,18 @@ check() {
   done
 }
 
-check '163453297 26301' --seed 1
+# With one owner or no helpers, these are the checksums from before there were backups, --pause or
+# turns.
 check '1531175591 40095' --helpers 0 --writes 8
-check '4076886534 44597' --helpers 1 --writes 8 --crashes 50
-check '4249024700 667215' --ticks 20000 --helpers 32 --stalls 40
-check '2824366824 172372' --owners 5 --helpers 8 --stalls 60 --loss 20 --repeats 50 --delay 30
-check '3415617953 33401' --keys 1 --writes 8 --helpers 12 --stalls 100
+check '3162973800 11137' --owners 1 --seed 1
+check '298099574 25043' --owners 1 --helpers 1 --writes 8 --crashes 50
+check '3041499434 317071' --owners 1 --ticks 20000 --helpers 32 --stalls 40
+check '3263739867 49502' --owners 1 --helpers 8 --stalls 60 --loss 20 --repeats 50 --delay 30
+check '1826457955 16533' --owners 1 --keys 1 --writes 8 --helpers 12 --stalls 100
+
+# With helpers and several owners, they're from when owners began to take turns.
+check '1913369805 26450' --seed 1
+check '3502286791 42334' --helpers 1 --writes 8 --crashes 50
+check '1657112915 676546' --ticks 20000 --helpers 32 --stalls 40
+check '3190239106 158608' --owners 5 --helpers 8 --stalls 60 --loss 20 --repeats 50 --delay 30
+check '931831293 32677' --keys 1 --writes 8 --helpers 12 --stalls 100
