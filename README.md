@@ -68,8 +68,8 @@ merge still go through the table's list of files, which shows once a table has m
 million in one table take about a minute.
 
 ## What's proved
-These hold of each owner, for any table, any choice of files to merge, and any order in which
-writes, messages and ticks arrive.
+These hold of each owner and of their queue, for any table, any choice of files to merge, and any
+order in which writes, messages and ticks arrive.
 
 A *worker* is a helper or the owner itself. Each time that a worker is given a part of a merge, it
 gets an *order*, which says what to merge, and a *ticket*, which names that attempt. It *has* the
@@ -120,10 +120,18 @@ part until the owner ends the attempt, though a replaced helper may go on mergin
 - Whatever the limit, an owner whose writers are paused has a merge planned or under way. That it
   gets done, and that the pause ends, are only tested.
 
+**Turns**
+- The queue starts in order of number, and always has each owner just once. It lines up all of their
+  messages in its order, and each owner's keep their own order.
+- If two or more owners sent an order, the foremost of those moves to the back. Otherwise the queue
+  stays as it is. Telling an order from a stop is only tested.
+- An owner whose order went out behind another's moves up one place, and one that sent no order
+  never moves back.
+
 ### Where the proofs stop
-- They're about one node, and about calls that return. The rest of a helper's rules, the network and
-  the loop that joins them are only tested, including that a helper answers with its own ticket and
-  that order's result. An owner knows an answer by its ticket, and not by its sender.
+- They're about one node or the queue, and about calls that return. The rest of a helper's rules,
+  the network and the loop that joins them are only tested, including that a helper answers with its
+  own ticket and that order's result. An owner knows an answer by its ticket, and not by its sender.
 - They rest on a result being made by the real merge code, which its type ensures here. A helper
   that forged one isn't simulated.
 - They don't say that a merge is planned before writers are paused, or that an answer ever arrives.
@@ -136,7 +144,8 @@ part until the owner ends the attempt, though a replaced helper may go on mergin
 - The choice of merges, the sizes of their parts, who is given each, and when helpers are replaced.
 - When a part is backed up, and on whom. That each loser is sent only one stop, when it acts on it,
   and that in a whole cluster no stop ends work that's still wanted.
-- That owners take turns, and that those with the same workload fare about the same.
+- That the network gets the messages as the queue lined them up, and that owners with the same
+  workload fare about the same.
 - The counts that `--costs` prints.
 - That `--pause` and `--backup` reach every owner, and that backups are off without `--backup`.
 - That a run without `--pause` is the same as one with `--pause 8`.
