@@ -1,8 +1,7 @@
 # Notes
 
 ## Open questions about the spec
-- When should level 0 be merged with `--pause` 1, 2 or 3? If it waited for 4 files, writers would be
-  paused for good, against rule 6. So it's due as soon as it has N, and counts as backlog from then.
+None.
 
 ## Rules that must always hold
 1. A read finds the last thing that was written to its key, as of now or as of its snapshot.
@@ -30,7 +29,7 @@
   are about honest ones, and an owner doesn't check the entries in a result.
 - A replaced helper's answer is rejected even if it would fit.
 - Every 256 writes make a file in level 0. It's due to be merged at 4 files, or at `--pause` files
-  if that's fewer, and all of its files go down together.
+  if that's fewer, and counts as backlog from then. All of its files go down together.
 - A paused writer's writes wait, and none is refused. The line for a pause gives the limit, as in
   "has 12 files" or "has 1 file".
 - Level 1's share is 2,048 entries, and each deeper level's is 4 times the last. A level that's over
@@ -41,8 +40,8 @@
 - Any node merges 25 entries in a tick, and does one part at a time. Every node can read every file,
   so a message takes no longer for a large part.
 - Helpers offer themselves to every owner, and serve the first to ask. They report every 5 ticks.
-- An owner takes a part back after hearing nothing of it for more than 20 ticks. So a lost order or
-  a lost answer costs the same as a crash, and the part is done again.
+- An owner takes a part back after hearing nothing of it for more than 20 ticks, whatever `--delay`
+  is. So a lost order or a lost answer costs the same as a crash, and the part is done again.
 - An owner does a part itself if no helper is idle 150 ticks after the merge was planned, or if none
   is idle while writers are paused. It also does one that has been taken back 3 times after a
   silence, one that has been sent out 50 times in all, and every part if there are no helpers.

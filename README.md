@@ -56,12 +56,16 @@ A helper's tick is *used* if it went into an answer that was installed, *wasted*
 other merging, and *down* during a crash or a stall. A backup has *won* if its answer was kept.
 NOTES.md has the exact rules.
 
+An owner takes a part back after more than 20 ticks of silence, however slow the network is. So from
+`--delay 9` up, parts can be taken back from healthy helpers.
+
 Owners times helpers may be at most 1000000, since each idle helper sends an offer to every owner.
 More is a bad option. A very long `--delay` takes more memory, since messages are held until they
 arrive.
 
 The exit code is 2 for a bad option. It's 1 if a simulated customer got a wrong answer, which would
-be a bug.
+be a bug. It's 101 if the output can't be written, except that a closed pipe, as with `| head`,
+gives 141.
 
 A run of 1.6 million writes over a million keys takes about 8 seconds. Planning and installing a
 merge still go through the table's list of files, which shows once a table has millions of keys: 4

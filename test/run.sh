@@ -13,3 +13,7 @@ code=0
 "$PROGRAM" --owners 0 2> err || code=$?
 test "$code" = 2
 grep -q -- --owners err
+
+code=0
+"$PROGRAM" --quiet >&- 2> err || code=$?
+test "$code" = 101
