@@ -1,7 +1,12 @@
 # Notes
 
 ## Open questions about the spec
-None.
+- Is the queue enough for rule 13 when nothing is left to chance? With one key, no faults and a
+  perfect network, owners can fall into a cycle that keeps some of them worse off. Take
+  `--owners 4 --helpers 1 --writes 7 --ticks 30000 --keys 1 --delay 1`, with `--crashes`,
+  `--stalls`, `--loss` and `--repeats` at 0. Over seeds 1 to 20, the owners merge by themselves for
+  2561, 458, 913 and 1820 ticks. The default `--keys` or `--loss` evens that out. The queue's rule
+  was given exactly, so it's followed here too.
 
 ## Rules that must always hold
 1. A read finds the last thing that was written to its key, as of now or as of its snapshot.

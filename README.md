@@ -37,7 +37,8 @@ A helper serves the first order to arrive, so owners take turns at being first. 
 queue, and each tick's messages go onto the network in its order. When two or more have sent an
 order, the one of those that's nearest the front moves to the back. One run can still be unlucky for
 an owner, so average over seeds. For `-q --owners 8 --ticks 20000 --delay 1`, over seeds 1 to 20,
-each owner's mean wait averages between 399 and 461 ticks.
+each owner's mean wait averages between 399 and 461 ticks. With one key, no faults and a perfect
+network, a cycle can keep some owners worse off (see NOTES.md).
 
 `--pause N` pauses an owner's writers while its level 0 has N files. N is from 1 to 100, and is 8 by
 default. A higher limit makes writes wait less, and a lower one leaves a read fewer files to search.
@@ -61,7 +62,8 @@ An owner takes a part back after more than 20 ticks of silence, however slow the
 
 Owners times helpers may be at most 1000000, since each idle helper sends an offer to every owner.
 More is a bad option. A very long `--delay` takes more memory, since messages are held until they
-arrive.
+arrive. Memory also grows with the writes and snapshots of all of the owners together, and nothing
+limits those: `--owners 65535 --helpers 15 --ticks 100` takes about 4 GB.
 
 The exit code is 2 for a bad option. It's 1 if a simulated customer got a wrong answer, which would
 be a bug. It's 101 if the output can't be written, except that a closed pipe, as with `| head`,
