@@ -37,8 +37,16 @@ A helper serves the first order to arrive, so owners take turns at being first. 
 queue, and each tick's messages go onto the network in its order. When two or more have sent an
 order, the one of those that's nearest the front moves to the back. One run can still be unlucky for
 an owner, so average over seeds. For `-q --owners 8 --ticks 20000 --delay 1`, over seeds 1 to 20,
-each owner's mean wait averages between 399 and 461 ticks. With one key, no faults and a perfect
-network, a cycle can keep some owners worse off (see NOTES.md).
+each owner's mean wait averages between 399 and 461 ticks.
+
+The queue has a known limit. With one key, no faults and a perfect network, owners can fall into a
+cycle that keeps some of them worse off:
+
+    ./mergefarm -q --owners 4 --helpers 1 --writes 7 --ticks 30000 --keys 1 \
+      --crashes 0 --stalls 0 --delay 1 --loss 0 --repeats 0
+
+Over seeds 1 to 20, those four owners merge by themselves for an average of 2561, 458, 913 and 1820
+ticks. The default `--keys` or `--loss` evens that out.
 
 `--pause N` pauses an owner's writers while its level 0 has N files. N is from 1 to 100, and is 8 by
 default. A higher limit makes writes wait less, and a lower one leaves a read fewer files to search.
