@@ -21,4 +21,4 @@ check --delay 1
 check
 
 run --delay 1 > out
-diff "$(dirname "$0")/../src/golden/eight_owners.txt" out
+diff "$(dirname "$0")/golden/eight_owners.txt" out
