@@ -306,103 +306,111 @@ test "--costs only adds two lines, which account for every tick of every helper"
   })
 }
 
-// One owner on a perfect network, so that a run is short enough to follow by hand.
-const simple =
-  "--owners 1 --writes 8 --deletes 0 --snapshots 0 --delay 1 --loss 0 --repeats 0 --costs"
+const golden_files = embed "golden/"
 
-fn expect_output(arguments: Str, expected: [u8]) {
+fn golden(name: Str) -> Text {
+  (_, contents) = golden_files.first_where(file => file.0 == name) else panic("no golden/{name}")
+  contents.utf8_lossy()
+}
+
+fn expect_output(arguments: Str, golden_name: Str) {
   with_tool(() => {
     run = run_command(arguments)
-    expect run.exit_code == 0 and run.stderr == "" and run.stdout == expected.utf8_lossy()
+    expect run.exit_code == 0 and run.stderr == "" and run.stdout == golden(golden_name)
   })
 }
 
-const backup_wins: [u8] = embed "golden/backup_wins.txt"
-const backup_loses: [u8] = embed "golden/backup_loses.txt"
-const two_crashes: [u8] = embed "golden/two_crashes.txt"
-const stop_after_stall: [u8] = embed "golden/stop_after_stall.txt"
-const three_hang: [u8] = embed "golden/three_hang.txt"
-const owner_backs_up: [u8] = embed "golden/owner_backs_up.txt"
-const default_costs: [u8] = embed "golden/default_costs.txt"
+// These options make a run easy to follow by hand. An owner that isn't merging or paused makes a
+// file every 32 ticks, nothing is deleted or held by a snapshot, and every message takes one tick.
+const easy_to_follow = "--writes 8 --deletes 0 --snapshots 0 --delay 1 --loss 0 --repeats 0"
 
 test "a backup overtakes a hung helper" with scenarios {
   expect_output(
-    "{simple} --keys 1 --crashes 0 --helpers 2 --ticks 128 --stalls 50 --seed 11 --backup 10 -v",
-    backup_wins,
+    "{easy_to_follow} --owners 1 --keys 1 --crashes 0 "
+      + "--helpers 2 --ticks 128 --stalls 50 --seed 11 --backup 10 -v --costs",
+    "backup_wins.txt",
   )
 }
 
 test "a backup that loses is stopped" with scenarios {
   expect_output(
-    "{simple} --keys 1 --crashes 0 --helpers 2 --ticks 200 --stalls 0 --backup 0",
-    backup_loses,
+    "{easy_to_follow} --owners 1 --keys 1 --crashes 0 "
+      + "--helpers 2 --ticks 200 --stalls 0 --backup 0 --costs",
+    "backup_loses.txt",
   )
 }
 
 test "a part outlives two crashes" with scenarios {
   expect_output(
-    "{simple} --keys 1 --crashes 30 --helpers 3 --ticks 128 --stalls 50 --seed 37 --backup 10 -v",
-    two_crashes,
+    "{easy_to_follow} --owners 1 --keys 1 --crashes 30 "
+      + "--helpers 3 --ticks 128 --stalls 50 --seed 37 --backup 10 -v --costs",
+    "two_crashes.txt",
   )
 }
 
 test "a stalled loser finishes before it heeds its stop" with scenarios {
   expect_output(
-    "{simple} --keys 10000 --crashes 0 --helpers 3 --ticks 128 --stalls 50 --seed 1467 --backup 0 -v",
-    stop_after_stall,
+    "{easy_to_follow} --owners 1 --keys 10000 --crashes 0 "
+      + "--helpers 3 --ticks 128 --stalls 50 --seed 1467 --backup 0 -v --costs",
+    "stop_after_stall.txt",
   )
 }
 
 test "a part whose three workers hang gets no fourth" with scenarios {
   expect_output(
-    "{simple} --keys 1 --crashes 0 --helpers 5 --ticks 128 --stalls 70 --seed 63 --backup 5 -v",
-    three_hang,
+    "{easy_to_follow} --owners 1 --keys 1 --crashes 0 "
+      + "--helpers 5 --ticks 128 --stalls 70 --seed 63 --backup 5 -v --costs",
+    "three_hang.txt",
   )
 }
 
 test "a paused owner backs up a part itself" with scenarios {
   expect_output(
-    "{simple} --keys 1 --crashes 0 --helpers 1 --ticks 256 --stalls 100 --seed 146 --backup 10 -v",
-    owner_backs_up,
+    "{easy_to_follow} --owners 1 --keys 1 --crashes 0 "
+      + "--helpers 1 --ticks 256 --stalls 100 --seed 146 --backup 10 -v --costs",
+    "owner_backs_up.txt",
   )
 }
 
-test "--costs works without --backup" with scenarios { expect_output("-q --costs", default_costs) }
-
-const pause_4: [u8] = embed "golden/pause_4.txt"
-const pause_12: [u8] = embed "golden/pause_12.txt"
-const pause_5_backup: [u8] = embed "golden/pause_5_backup.txt"
-const pause_6: [u8] = embed "golden/pause_6.txt"
-const pause_100: [u8] = embed "golden/pause_100.txt"
-
-const one_key = "--owners 1 --writes 8 --keys 1 --deletes 0 --snapshots 0 --crashes 0 --delay 1 --loss 0 --repeats 0"
+test "--costs works without --backup" with scenarios {
+  expect_output("-q --costs", "default_costs.txt")
+}
 
 test "--pause 4 pauses writers as soon as a merge is due" with scenarios {
-  expect_output("{one_key} --stalls 0 --helpers 1 --ticks 160 --pause 4 -v", pause_4)
+  expect_output(
+    "{easy_to_follow} --owners 1 --keys 1 --crashes 0 --stalls 0 "
+      + "--helpers 1 --ticks 160 --pause 4 -v",
+    "pause_4.txt",
+  )
 }
 
 test "with --pause 12, the owner merges by itself at the twelfth file" with scenarios {
-  expect_output("{one_key} --stalls 70 --helpers 2 --ticks 416 --pause 12 --seed 144 -v", pause_12)
+  expect_output(
+    "{easy_to_follow} --owners 1 --keys 1 --crashes 0 --stalls 70 "
+      + "--helpers 2 --ticks 416 --pause 12 --seed 144 -v",
+    "pause_12.txt",
+  )
 }
 
 test "with --pause 5, the owner backs up a part at the fifth file" with scenarios {
   expect_output(
-    "{one_key} --stalls 100 --helpers 1 --ticks 192 --pause 5 --backup 10 --costs -v",
-    pause_5_backup,
+    "{easy_to_follow} --owners 1 --keys 1 --crashes 0 --stalls 100 "
+      + "--helpers 1 --ticks 192 --pause 5 --backup 10 --costs -v",
+    "pause_5_backup.txt",
   )
 }
 
 test "a lower limit makes writes wait longer" with scenarios {
-  expect_output("-q --pause 6", pause_6)
+  expect_output("-q --pause 6", "pause_6.txt")
 }
 
 test "an overload doesn't reach the highest limit" with scenarios {
-  expect_output("-q --pause 100 --helpers 1 --writes 8", pause_100)
+  expect_output("-q --pause 100 --helpers 1 --writes 8", "pause_100.txt")
 }
 
 test "--pause is 8 by default, and --help says so" with scenarios {
   with_tool(() => {
-    expect run_command("-q --costs --pause 8").stdout == default_costs.utf8_lossy()
+    expect run_command("-q --costs --pause 8").stdout == golden("default_costs.txt")
     expect run_command("-v --pause 8") == run_command("-v")
     expect run_command("--help").stdout.contains("level 0 has N files (1 to 100) (8 by default)\n")
   })
@@ -421,29 +429,30 @@ test "a run ends with every write taken, even if writers are paused before four 
   })
 }
 
-const many_markers: [u8] = embed "golden/many_markers.txt"
-
 test "over a thousand dropped markers are printed as plain digits" with scenarios {
   expect_output(
     "--seed 146468 --owners 1 --ticks 256 --writes 9 --deletes 100 --snapshots 0 --stalls 100 --delay 1",
-    many_markers,
+    "many_markers.txt",
   )
 }
 
-const two_owners: [u8] = embed "golden/two_owners.txt"
-const three_owners: [u8] = embed "golden/three_owners.txt"
-const four_owners_backup: [u8] = embed "golden/four_owners_backup.txt"
-
-const one_helper = "--helpers 1 --writes 8 --keys 1 --deletes 0 --snapshots 0 --crashes 0 --stalls 0 --delay 1 --loss 0 --repeats 0"
-
 test "of two owners that ask together, the loser wins the next tie" with scenarios {
-  expect_output("{one_helper} --owners 2 --ticks 256 -v", two_owners)
+  expect_output(
+    "{easy_to_follow} --owners 2 --keys 1 --crashes 0 --stalls 0 --helpers 1 --ticks 256 -v",
+    "two_owners.txt",
+  )
 }
 
 test "three owners take turns at one helper" with scenarios {
-  expect_output("{one_helper} --owners 3 --ticks 384 -v", three_owners)
+  expect_output(
+    "{easy_to_follow} --owners 3 --keys 1 --crashes 0 --stalls 0 --helpers 1 --ticks 384 -v",
+    "three_owners.txt",
+  )
 }
 
 test "owners take turns while their parts are backed up" with scenarios {
-  expect_output("-q --owners 4 --helpers 12 --stalls 60 --backup 5 --costs", four_owners_backup)
+  expect_output(
+    "-q --owners 4 --helpers 12 --stalls 60 --backup 5 --costs",
+    "four_owners_backup.txt",
+  )
 }
