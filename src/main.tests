@@ -456,3 +456,49 @@ test "owners take turns while their parts are backed up" with scenarios {
     "four_owners_backup.txt",
   )
 }
+
+test "of three merges of the same files, one is installed, one abandoned and one rejected"
+    with scenarios {
+  expect_output(
+    "--owners 1 --writes 8 --ticks 260 --stalls 50 --helpers 4 --seed 464",
+    "overdue_merges.txt",
+  )
+}
+
+test "with no helpers, an owner does every part itself, down to level 2" with scenarios {
+  expect_output(
+    "--owners 1 --helpers 0 --writes 8 --ticks 400 --keys 1000000 --deletes 0 -v --costs",
+    "no_helpers.txt",
+  )
+}
+
+test "--pause 1 pauses writers and merges at every file" with scenarios {
+  expect_output(
+    "--owners 1 --helpers 1 --pause 1 --ticks 130 --crashes 0 --stalls 0 -v",
+    "pause_1.txt",
+  )
+}
+
+test "if every message is lost, the owner waits for help and then merges by itself" with scenarios {
+  expect_output("--owners 1 --helpers 1 --loss 100 --ticks 260 -v --costs", "all_lost.txt")
+}
+
+test "if every message is repeated, each second answer is rejected" with scenarios {
+  expect_output(
+    "--owners 1 --helpers 2 --repeats 100 --loss 0 --crashes 0 --stalls 0 --ticks 300 -v --costs",
+    "all_repeated.txt",
+  )
+}
+
+test "a run of no length prints its headings, and zeros" with scenarios {
+  expect_output("--ticks 0 --costs", "no_ticks.txt")
+}
+
+test "--help describes every option" with scenarios { expect_output("--help", "help.txt") }
+
+test "--quiet and --verbose are refused together" with scenarios {
+  with_tool(() => {
+    run = run_command("-q -v")
+    expect run.exit_code == 2 and run.stdout == "" and run.stderr.contains("can't be used together")
+  })
+}
