@@ -1,6 +1,6 @@
 // These tests run the real main on a simulated machine.
 import server/scenarios { run_command }
-import ./samples { table_rows }
+import ./printouts { column, owner_rows, timeline_rows }
 
 fn with_tool(scene: fn()) { scenarios.run(main, autostart: false, scene) }
 
@@ -119,49 +119,50 @@ test "--help gives the limit on owners times helpers" with scenarios {
   })
 }
 
-fn column(rows: [List<Text>], at: Int) -> List<Int> {
-  rows.map(row => row[at].to_int() else panic("a cell isn't a whole number"))
-}
-
 test "the tables agree with the events and with each other" with scenarios {
   with_tool(() => {
     output =
       run_command(each("", "--helpers 1 --writes 8", "--helpers 0 --owners 3", "--backup 0")).stdout
-    timeline = table_rows(output, "backlog")
-    totals = table_rows(output, "mean wait")
+    timeline = timeline_rows(output)
+    totals = owner_rows(output)
 
-    expect column(timeline, 1).sum() == output.count("installed merge")
-    expect column(totals, 7).sum() == output.count("installed merge")
-    expect column(timeline, 2).sum() == output.count("REJECTED")
-    expect column(totals, 8).sum()
+    expect column(timeline, "installed").sum() == output.count("installed merge")
+    expect column(totals, "installed").sum() == output.count("installed merge")
+    expect column(timeline, "rejected").sum() == output.count("REJECTED")
+    expect column(totals, "rejected").sum()
       == output.lines().count(line => line.contains("REJECTED") and not line.contains(" part "))
-    expect column(totals, 8).sum() + column(totals, 10).sum() == output.count("REJECTED")
-    expect column(totals, 9).sum() == output.count("abandoned merge")
-    expect column(totals, 4).sum() == output.count("PAUSED")
+    expect column(totals, "rejected").sum() + column(totals, "answers rejected").sum()
+      == output.count("REJECTED")
+    expect column(totals, "abandoned").sum() == output.count("abandoned merge")
+    expect column(totals, "pauses").sum() == output.count("PAUSED")
 
     pauses =
       output.lines().filter_map(line => (try line.cut_text("writers after ").1).cut(' ').0.to_int())
-    expect column(timeline, 3).sum() == pauses.sum() and column(totals, 5).sum() == pauses.sum()
+    expect column(timeline, "ticks paused").sum() == pauses.sum()
+      and column(totals, "ticks paused").sum() == pauses.sum()
 
-    changes = column(timeline, 7)
+    changes = column(timeline, "change")
     expect changes.any(change => change > 0) and changes.sum() == 0
-    expect column(timeline, 6).last() == 0 and column(timeline, 4).last() == 0
+    expect column(timeline, "backlog").last() == 0
+      and column(timeline, "writes waiting").last() == 0
   })
 }
 
 test "the timeline is short and ends with the last tick, however long the run" with scenarios {
   with_tool(() => {
     ticks = each(1, 1600, 1601, 1650, 3200, 3299, 9000)
-    rows = table_rows(run_command("-q --writes 0 --helpers 0 --ticks {ticks}").stdout, "backlog")
-    expect rows.size <= 32 and column(rows, 0).last() == ticks
+    rows = timeline_rows(run_command("-q --writes 0 --helpers 0 --ticks {ticks}").stdout)
+    expect rows.size <= 32 and column(rows, "tick").last() == ticks
   })
 }
 
 // Three files of 256 random keys each cover nearly all of the keys, but not key 0.
 test "files/read samples the whole range of --keys" with scenarios {
   with_tool(() => {
-    rows = table_rows(run_command("-q --ticks 200 --keys 1000000").stdout, "backlog")
-    expect rows.last() is some(row) and row[5].to_float() is some(files) and 2.8 < files <= 3.0
+    rows = timeline_rows(run_command("-q --ticks 200 --keys 1000000").stdout)
+    expect rows.last() is some(row)
+      and row.text("files/read").to_float() is some(files)
+      and 2.8 < files <= 3.0
   })
 }
 
@@ -422,9 +423,9 @@ test "a run ends with every write taken, even if writers are paused before four 
     limit = each(1, 2, 3)
     run = run_command("--ticks 500 --pause {limit}")
     expect run.exit_code == 0 and run.stdout.contains("PAUSED writers: level 0 has {limit} file")
-    expect column(table_rows(run.stdout, "mean wait"), 2) == [2000, 2000]
+    expect column(owner_rows(run.stdout), "writes") == [2000, 2000]
 
-    backlogs = column(table_rows(run.stdout, "backlog"), 6)
+    backlogs = column(timeline_rows(run.stdout), "backlog")
     expect backlogs.any(entries => entries >= 256 * limit) and backlogs.last() == 0
   })
 }

@@ -2,7 +2,7 @@ import ./clusters { Scenario }
 import ./customers { Workload }
 import ./machines { Risks }
 import ./network { Conditions }
-import ./samples { table_rows }
+import ./printouts { owner_rows, timeline_rows }
 
 // Three owners with no helpers. Each can take 8 of the 10 writes that arrive in a tick.
 const overloaded = Scenario {
@@ -29,9 +29,9 @@ fn watch_until(scenario: Scenario, tick: Tick) -> (Report, Cluster) {
 // tick, so at tick 150 it has taken 128 * 8 + 22 * 3 = 1090 of its 1280.
 test "the timeline adds up the owners' backlogs and waiting writes, and averages files/read" {
   (report, _) = watch_until(overloaded, 150)
-  expect table_rows(report.timeline(), "backlog") == [
-    ["50", "0", "0", "0", "{3 * 100}", "1.0", "0", "0"],
-    ["100", "0", "0", "0", "{3 * 200}", "3.0", "0", "0"],
+  expect timeline_rows(report.timeline()).map(row => row.cells.values()) == [
+    ["50", "0", "0", "0", "{3 * 100}", "1.0", "0", "0", ""],
+    ["100", "0", "0", "0", "{3 * 200}", "3.0", "0", "0", ""],
     ["150", "0", "0", "0", "{3 * 190}", "4.0", "{3 * 1024}", "+{3 * 1024}", "#".repeat(30)],
   ]
 }
@@ -40,19 +40,20 @@ test "the timeline adds up the owners' backlogs and waiting writes, and averages
 // makes 20 ticks of waiting. There are only 5 reads.
 test "mean wait is the ticks waited for each write" {
   (report, cluster) = watch_until(Scenario { ..overloaded, write_ticks: 4 }, 1000)
-  expect table_rows(report.totals(cluster), "mean wait").map(row => row[..4].join(" "))
-    == ["owner 1 40 0.5", "owner 2 40 0.5", "owner 3 40 0.5"]
+  rows = owner_rows(report.totals(cluster))
+  expect rows.map(row => row.text("owner")) == ["owner 1", "owner 2", "owner 3"]
+  expect rows.all(row => row.text("writes") == "40" and row.text("mean wait") == "0.5")
 }
 
 test "there's no mean wait without writes" {
   (report, cluster) = watch_until(Scenario { ..overloaded, write_ticks: 0 }, 1000)
-  expect table_rows(report.totals(cluster), "mean wait").all(row => row[3] == "-")
+  expect owner_rows(report.totals(cluster)).all(row => row.text("mean wait") == "-")
 }
 
 // One key makes a merge of one part, with 1,024 entries, which takes 41 ticks.
 test "ticks merging counts the time that an owner spends on its own parts" {
   (report, cluster) = watch_until(overloaded, 1000)
-  expect table_rows(report.totals(cluster), "mean wait").all(row => row[6] == "41")
+  expect owner_rows(report.totals(cluster)).all(row => row.text("ticks merging") == "41")
 }
 
 // The owners differ here, and so do the keys, so a row can't come from just some of either.
@@ -87,16 +88,16 @@ test "each row and each owner's totals agree with a plain count, in a rough run"
     expected["{cluster.now}"] = ["{waiting}", (F64(searched) / 300.0).to_fixed(1), "{backlog}"]
   }
 
-  rows = table_rows(report.timeline(), "backlog")
+  rows = timeline_rows(report.timeline())
   expect rows.size > 16
-  peak = rows.filter_map(row => row[6].to_int()).max() else panic("there are rows")
+  peak = rows.map(row => row.number("backlog")).max() else panic("there are rows")
   for row in rows {
-    expect row[4..7] == expected[row[0]]
-    backlog = row[6].to_int() else panic("the backlog is a number")
-    expect row[8..].join("") == "#".repeat((30 * backlog).ceil_div(peak))
+    expect ["writes waiting", "files/read", "backlog"].map(heading => row.text(heading))
+      == expected[row.text("tick")]
+    expect row.text("bar") == "#".repeat((30 * row.number("backlog")).ceil_div(peak))
   }
 
-  for id, row in table_rows(report.totals(cluster), "mean wait") {
+  for id, row in owner_rows(report.totals(cluster)) {
     own = story.filter_map(event => if event is :owner(owner, what) and Int(owner) == id {
       what
     } else {
@@ -104,16 +105,16 @@ test "each row and each owner's totals agree with a plain count, in a rough run"
     })
 
     counts = [
-      own.count(event => event is :paused(_)),
-      ticks_paused[id],
-      ticks_merging[id],
-      own.count(event => event is :installed(_)),
-      own.count(event => event is :merge_rejected(_, _)),
-      own.count(event => event is :abandoned(_)),
-      own.count(event => event is :answer_rejected(_, _, _)),
+      ("pauses", own.count(event => event is :paused(_))),
+      ("ticks paused", ticks_paused[id]),
+      ("ticks merging", ticks_merging[id]),
+      ("installed", own.count(event => event is :installed(_))),
+      ("rejected", own.count(event => event is :merge_rejected(_, _))),
+      ("abandoned", own.count(event => event is :abandoned(_))),
+      ("answers rejected", own.count(event => event is :answer_rejected(_, _, _))),
     ]
 
-    expect row[4..] == counts.map(count => "{count}")
+    for (heading, count) in counts { expect (heading, row.text(heading)) == (heading, "{count}") }
   }
 
   markers = story.sum(event => if event is :owner(_, :installed(merge)) {
