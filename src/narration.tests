@@ -63,7 +63,7 @@ test "a pause of over a thousand ticks is printed as plain digits" {
 }
 
 // What a script finds if it takes each run of digits for a number.
-fn numbers_in(text: Str) -> List<Int> {
+fn digit_runs(text: Str) -> List<Int> {
   text.bytes.split_where(byte => not byte.is_digit()).filter_map(digits => digits.to_int())
 }
 
@@ -100,7 +100,7 @@ test "a script reads every number in every kind of line whole" (n: Large) {
   happened = owner_events.map(event => Event.owner(owner, event))
     + machines.Fault.all.map(fault => Event.helper(helper, Trouble { fault, from: n, until: n }))
   for event in happened {
-    numbers = numbers_in(line(n, event).replace("level 0", "level zero"))
+    numbers = digit_runs(line(n, event).replace("level 0", "level zero"))
     expect numbers.size >= 3 and numbers.all(number => number == n or number == part_count)
   }
 }
