@@ -1,14 +1,7 @@
-import ./merges { all_keys }
 import ./messages { Report }
-import ./samples { file, put }
+import ./samples { seven_tick_order }
 
 const ticket = Ticket { merge: 1, part: 0, attempt: 1 }
-
-// This takes 7 ticks.
-fn order() -> Order {
-  input = file(1, 0, List.filled_by(150, at => put(at, at + 1)))
-  Order { inputs: [input], range: all_keys, snapshots: [], other_files: [], file_size: 100 }
-}
 
 fn report(owner: Int, take what: Report) -> Message { :to_owner(OwnerId(owner), HelperId(3), what) }
 
@@ -30,18 +23,21 @@ test "an idle helper offers itself to every owner at each heartbeat" {
 
 test "a helper reports while it works, then answers and offers itself at once" {
   var helper = Helper(HelperId(3), 2), outbox = List<Message>()
-  helper.receive(OwnerId(1), ticket, order(), edit outbox)
+  helper.receive(OwnerId(1), ticket, seven_tick_order(), edit outbox)
 
   expect helper.run(0, 6) == [report(1, :working(ticket)), report(1, :working(ticket))]
-  expect helper.run(6, 7)
-    == [report(1, :done(ticket, order().carry_out())), report(0, :idle), report(1, :idle)]
+  expect helper.run(6, 7) == [
+    report(1, :done(ticket, seven_tick_order().carry_out())),
+    report(0, :idle),
+    report(1, :idle),
+  ]
 }
 
 test "a busy helper ignores a repeat of its order, and turns down any other" {
   var helper = Helper(HelperId(3), 2), outbox = List<Message>()
   retry = Ticket { ..ticket, attempt: 2 }
   for (owner, sent) in [(1, ticket), (1, ticket), (0, ticket), (1, retry)] {
-    helper.receive(OwnerId(owner), sent, order(), edit outbox)
+    helper.receive(OwnerId(owner), sent, seven_tick_order(), edit outbox)
   }
 
   expect outbox == [report(0, :busy(ticket)), report(1, :busy(retry))]
@@ -50,7 +46,7 @@ test "a busy helper ignores a repeat of its order, and turns down any other" {
 
 test "a stopped helper drops its part, and offers itself at once" {
   var helper = Helper(HelperId(3), 2), outbox = List<Message>()
-  helper.receive(OwnerId(1), ticket, order(), edit outbox)
+  helper.receive(OwnerId(1), ticket, seven_tick_order(), edit outbox)
   _ = helper.run(0, 2)
 
   expect helper.stop(OwnerId(1), ticket, 2)
@@ -62,7 +58,7 @@ test "a stopped helper drops its part, and offers itself at once" {
 
 test "a helper ignores a stop for another owner, merge, part or attempt" {
   var helper = Helper(HelperId(3), 2), outbox = List<Message>()
-  helper.receive(OwnerId(1), ticket, order(), edit outbox)
+  helper.receive(OwnerId(1), ticket, seven_tick_order(), edit outbox)
   (owner, stopped) = each(
     (0, ticket),
     (1, Ticket { ..ticket, merge: 2 }),
@@ -71,5 +67,5 @@ test "a helper ignores a stop for another owner, merge, part or attempt" {
   )
 
   expect not helper.stop(OwnerId(owner), stopped, 0)
-  expect helper.run(0, 7).has(report(1, :done(ticket, order().carry_out())))
+  expect helper.run(0, 7).has(report(1, :done(ticket, seven_tick_order().carry_out())))
 }

@@ -1,17 +1,13 @@
-import ./merges { Order, all_keys }
 import ./messages { Report, Ticket }
-import ./samples { file, put }
+import ./samples { seven_tick_order }
 
 data Story { trouble: Trouble?, reports: List<(Tick, Report)> }
 
 const first = Ticket { merge: 1, part: 0, attempt: 1 }
 const second = Ticket { merge: 2, part: 0, attempt: 1 }
 
-// This is 7 ticks of work.
 fn delivery(ticket: Ticket = first) -> Delivery {
-  input = file(1, 0, List.filled_by(150, at => put(at, at + 1)))
-  order = Order { inputs: [input], range: all_keys, snapshots: [], other_files: [], file_size: 100 }
-  Delivery { owner: OwnerId(0), request: :merge(ticket, order) }
+  Delivery { owner: OwnerId(0), request: :merge(ticket, seven_tick_order()) }
 }
 
 // Gives a machine its work at tick 0, and watches it for longer than any fault lasts.

@@ -1,8 +1,7 @@
-import ./samples { file, marker, put }
+import ./samples { file, marker, plain_order, put }
 
 fn order_for(take newer: List<Entry>, take older: List<Entry>) -> Order {
-  inputs: List<File> = [file(1, 1, older), file(2, 0, newer)]
-  Order { inputs, range: all_keys, snapshots: [], other_files: [], file_size: 100 }
+  plain_order([file(1, 1, older), file(2, 0, newer)])
 }
 
 fn kept(order: Order) -> List<Entry> {

@@ -1,8 +1,7 @@
-import ./merges { Order, all_keys }
+import ./merges { all_keys }
+import ./samples { plain_order }
 
-fn piece() -> Piece {
-  Order { inputs: [], range: all_keys, snapshots: [], other_files: [], file_size: 1 }.carry_out()
-}
+fn piece() -> Piece { plain_order([]).carry_out() }
 
 test "an answer is accepted once" {
   var part = Part(all_keys, 41)

@@ -1,8 +1,9 @@
 import ./merges { Order }
-import ./samples { file, put }
+import ./samples { file, plain_order, put }
 
-// A file with one entry for each key from `from` up to `to`. A higher id means newer entries.
-fn span(id: Int, level: Size, from: Int, to: Int) -> File {
+// A file with one entry for each key from `from` up to, but not including, `to`. A higher id means
+// newer entries.
+fn full_file(id: Int, level: Size, from: Int, to: Int) -> File {
   file(id, level, List.filled_by(to - from, at => put(from + at, id * 10_000 + at)))
 }
 
@@ -12,12 +13,17 @@ fn chosen_ids(files: [File], reserved: [Int], pause_files: PauseFiles = 8) -> Li
 
 fn crowded_level_0() -> List<File> {
   level_1: List<File> = [
-    span(1, 1, 0, 10),
-    span(2, 1, 25, 30),
-    span(3, 1, 49, 60),
-    span(4, 1, 60, 70),
+    full_file(1, 1, 0, 10),
+    full_file(2, 1, 25, 30),
+    full_file(3, 1, 49, 60),
+    full_file(4, 1, 60, 70),
   ]
-  level_1 + [span(5, 0, 10, 20), span(6, 0, 10, 20), span(7, 0, 40, 50), span(8, 0, 40, 50)]
+  level_1 + [
+    full_file(5, 0, 10, 20),
+    full_file(6, 0, 10, 20),
+    full_file(7, 0, 40, 50),
+    full_file(8, 0, 40, 50),
+  ]
 }
 
 test "nothing is due in an empty table, or with three files in level 0" {
@@ -34,7 +40,7 @@ test "level 0 goes down together, with all of level 1 that lies within its keys"
 test "level 0 is due at four files, or with fewer if they pause the writers" {
   (pause_files, due_at) = each((1, 1), (2, 2), (3, 3), (4, 4), (5, 4), (20, 4), (100, 4))
   for count in 0..=pause_files {
-    files = List.filled_by(count, id => span(id, 0, 0, 10))
+    files = List.filled_by(count, id => full_file(id, 0, 0, 10))
     if count < due_at {
       expect backlog(files, pause_files) == 0 and chosen_ids(files, [], pause_files) is none
     } else {
@@ -46,12 +52,17 @@ test "level 0 is due at four files, or with fewer if they pause the writers" {
 
 test "a merge waits for a reserved file that it needs" {
   expect chosen_ids(crowded_level_0(), [each(2, 5)]) is none
-  expect chosen_ids(crowded_level_0() + [span(9, 0, 10, 20)], [5]) is none
+  expect chosen_ids(crowded_level_0() + [full_file(9, 0, 10, 20)], [5]) is none
   expect chosen_ids(crowded_level_0(), [1, 4]) is not none
 }
 
 test "a full level sends down its oldest file that's free to go" {
-  files = [span(1, 2, 0, 100), span(4, 1, 1000, 2000), span(2, 1, 0, 1000), span(3, 1, 2000, 2100)]
+  files = [
+    full_file(1, 2, 0, 100),
+    full_file(4, 1, 1000, 2000),
+    full_file(2, 1, 0, 1000),
+    full_file(3, 1, 2000, 2100),
+  ]
   expect backlog(files, 8) == 52
   expect chosen_ids(files, []) == [2, 1]
   expect chosen_ids(files, [1]) == [3]
@@ -62,28 +73,26 @@ test "a full level sends down its oldest file that's free to go" {
 
 test "each level's share is four times the last" {
   (level, entries) = each((1, 2048), (2, 8192), (3, 32_768))
-  expect backlog([span(1, level, 0, entries)], 8) == 0
-  expect backlog([span(1, level, 0, entries + 1)], 8) == 1
+  expect backlog([full_file(1, level, 0, entries)], 8) == 0
+  expect backlog([full_file(1, level, 0, entries + 1)], 8) == 1
 }
 
 test "level 0 waits while level 1 has more than twice its share" {
   level_0 = crowded_level_0().filter(file => file.level == 0)
-  expect chosen_ids(level_0 + [span(1, 1, 0, 4096)], []) == [5, 6, 7, 8, 1]
-  expect chosen_ids(level_0 + [span(1, 1, 0, 4097)], []) == [1]
+  expect chosen_ids(level_0 + [full_file(1, 1, 0, 4096)], []) == [5, 6, 7, 8, 1]
+  expect chosen_ids(level_0 + [full_file(1, 1, 0, 4097)], []) == [1]
 }
 
 fn part_sizes(inputs: [File]) -> List<Int> {
-  orders = divide(inputs).map(range => {
-    Order { inputs, range, snapshots: [], other_files: [], file_size: 1 }
-  })
+  orders = divide(inputs).map(range => Order { ..plain_order(inputs), range, file_size: 1 })
 
   expect merges.is_whole(orders.map(order => order.carry_out()), inputs)
   orders.map(order => merges.size_within(order.inputs, order.range))
 }
 
 test "a large merge is divided evenly, and a small one isn't divided" {
-  expect part_sizes([span(1, 0, 0, 1024), span(2, 0, 512, 1536)]) == [512, 512, 512, 512]
-  expect part_sizes([span(1, 0, 0, 1000)]) == [1000]
+  expect part_sizes([full_file(1, 0, 0, 1024), full_file(2, 0, 512, 1536)]) == [512, 512, 512, 512]
+  expect part_sizes([full_file(1, 0, 0, 1000)]) == [1000]
 }
 
 test "a merge of one busy key isn't divided" {

@@ -1,11 +1,11 @@
-import ./merges { Order, all_keys }
 import ./messages { HelperId, OwnerId, Request, Ticket }
+import ./samples { plain_order }
 
 // Plays one tick, in which each owner sends an order for each "o" in its text, and a stop for each
 // "s". Each asks a different helper. Returns who sent what, in the order that it went out.
 fn Queue.play(edit self, sends: [Str]) -> Text {
   ticket = Ticket { merge: 1, part: 0, attempt: 1 }
-  order = Order { inputs: [], range: all_keys, snapshots: [], other_files: [], file_size: 100 }
+  order = plain_order([])
   outboxes = List.filled_by(sends.size, id => Outbox {
     messages: sends[id].bytes.map(letter => {
       request: Request = if letter == 'o' { :merge(ticket, order) } else { :stop(ticket) }
