@@ -339,7 +339,7 @@ test "an owner is never first ahead of a rival twice, unless the rival was first
   while not cluster.is_finished() {
     _ = cluster.step()
     askers = Set.of(cluster.arriving().filter_map(message => {
-      if message is :to_helper(_, owner, :merge(_, _)) { owner } else { none }
+      if message is :to_helper(_, owner, :order(_, _)) { owner } else { none }
     })).keys()
 
     if askers.size < 2 { continue }

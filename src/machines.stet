@@ -81,7 +81,7 @@ fn Machine.communicate(edit self, now: Tick, edit outbox: List<Message>) {
   is_hung = @fault_at(now) is :hang
   for delivery in @inbox.take() {
     match delivery.request {
-      :merge(ticket, order) => {
+      :order(ticket, order) => {
         was_idle = @helper.task is none
         @helper.receive(delivery.owner, ticket, order, edit outbox)
         if was_idle and @helper.task is some(task) {

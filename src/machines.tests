@@ -7,7 +7,7 @@ const first = Ticket { merge: 1, part: 0, attempt: 1 }
 const second = Ticket { merge: 2, part: 0, attempt: 1 }
 
 fn delivery(ticket: Ticket = first) -> Delivery {
-  Delivery { owner: OwnerId(0), request: :merge(ticket, seven_tick_order()) }
+  Delivery { owner: OwnerId(0), request: :order(ticket, seven_tick_order()) }
 }
 
 // Gives a machine its work at tick 0, and watches it for longer than any fault lasts.

@@ -7,7 +7,7 @@ import ./narration
 import ./network { Conditions, Delay, Percent }
 import ./owners
 import ./plans { PauseFiles }
-import ./reports { Report }
+import ./statistics { Statistics }
 
 type OwnerCount = Int where 1 <= it <= 65_535
 
@@ -67,13 +67,13 @@ fn main() -> u8 {
 
 // Prints the run's events and tables, and returns the exit code.
 fn run_to_end(take cluster: Cluster, options: Options) -> u8 {
-  var report = Report(options.owners, options.keys)
+  var statistics = Statistics(options.owners, options.keys)
 
   if not options.quiet { Console.print(narration.heading) }
   while not cluster.is_finished() {
     now = cluster.now
     happened = cluster.step()
-    report.watch(cluster, happened)
+    statistics.watch(cluster, happened)
     for event in happened {
       if options.shows(event) { Console.print(narration.line(now, event)) }
     }
@@ -81,9 +81,9 @@ fn run_to_end(take cluster: Cluster, options: Options) -> u8 {
 
   cluster.check_all()
   if not options.quiet { Console.print("") }
-  Console.print(report.timeline())
-  Console.print(report.totals(cluster))
-  Console.print(report.conclusion(cluster))
-  if options.costs { Console.print(report.costs(cluster)) }
+  Console.print(statistics.timeline())
+  Console.print(statistics.totals(cluster))
+  Console.print(statistics.conclusion(cluster))
+  if options.costs { Console.print(statistics.costs(cluster)) }
   if cluster.wrong_answers() == 0 { 0 } else { 1 }
 }

@@ -20,7 +20,7 @@ pub fn Ticket.is_for_same_part(self, other: Ticket) -> Bool {
 
 // What an owner asks of a helper.
 pub type Request =
-  | merge(Ticket, Order)  // Do this part.
+  | order(Ticket, Order)  // Do this part of a merge.
   | stop(Ticket)          // Drop this attempt, since another worker has answered first.
 
 // What a helper tells an owner.

@@ -79,7 +79,7 @@ spec fn gave_out_only_new_orders(
   (every message in sent {
     sent_before.has(message)
       or message is :to_helper(_, _, :stop(_))
-      or (message is :to_helper(helper, owner, :merge(ticket, order))
+      or (message is :to_helper(helper, owner, :order(ticket, order))
         and owner == after.id
         and not before.has_given_out(ticket)
         and after.has_placed(:helper(helper), ticket, order))

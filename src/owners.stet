@@ -470,7 +470,7 @@ fn Owner.hand_out(
     :owner => @own_work = Work(ticket, order)
     :helper(helper) => {
       _ = @offers.swap_remove(helper)
-      outbox.messages.push(:to_helper(helper, @id, :merge(ticket, order)))
+      outbox.messages.push(:to_helper(helper, @id, :order(ticket, order)))
     }
   }
 }

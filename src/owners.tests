@@ -100,7 +100,7 @@ data Sent { helper: HelperId, ticket: Ticket, order: Order }
 fn Owner.offer(edit self, helper: Int, now: Tick, edit outbox: Outbox) -> Sent? {
   @receive(HelperId(helper), :idle, now, edit outbox)
   @tick(now, edit outbox)
-  :to_helper(to, _, :merge(ticket, order)) = try outbox.messages.pop() else return none
+  :to_helper(to, _, :order(ticket, order)) = try outbox.messages.pop() else return none
   Sent { helper: to, ticket, order }
 }
 
@@ -210,7 +210,7 @@ test "an offer lasts ten ticks, and the newest is taken first" {
 
   owner.tick(10, edit outbox)
   expect outbox.messages
-      is [:to_helper(first, _, :merge(_, _)), :to_helper(second, _, :merge(_, _))]
+      is [:to_helper(first, _, :order(_, _)), :to_helper(second, _, :order(_, _))]
     and Int(first) == 2
     and Int(second) == 1
 }
@@ -390,7 +390,7 @@ fn Owner.tick_among(edit self, habits: [Habit], edit hung: Map<HelperId, Ticket>
 
   @tick(now, edit outbox)
   for message in outbox.messages.take() {
-    :to_helper(helper, _, :merge(ticket, order)) = message else {
+    :to_helper(helper, _, :order(ticket, order)) = message else {
       expect @grace_ticks is not none  // It's a stop, which none of these helpers heeds.
       continue
     }
@@ -509,7 +509,7 @@ fn Owner.orders_at(edit self, now: Tick, idle: [Int], edit outbox: Outbox) -> Li
   for helper in idle { @receive(HelperId(helper), :idle, now, edit outbox) }
   @tick(now, edit outbox)
   outbox.messages.take().map(message => {
-    :to_helper(helper, _, :merge(ticket, order)) = message else panic("it sent a stop")
+    :to_helper(helper, _, :order(ticket, order)) = message else panic("it sent a stop")
     Sent { helper, ticket, order }
   })
 }

@@ -52,5 +52,5 @@ pub fn Queue.line_up(edit self, outboxes: [Outbox]) -> List<Message> {
 }
 
 fn has_order(outbox: Outbox) -> Bool {
-  outbox.messages.any(message => message is :to_helper(_, _, :merge(_, _)))
+  outbox.messages.any(message => message is :to_helper(_, _, :order(_, _)))
 }

@@ -8,7 +8,7 @@ fn Queue.play(edit self, sends: [Str]) -> Text {
   order = plain_order([])
   outboxes = List.filled_by(sends.size, id => Outbox {
     messages: sends[id].bytes.map(letter => {
-      request: Request = if letter == 'o' { :merge(ticket, order) } else { :stop(ticket) }
+      request: Request = if letter == 'o' { :order(ticket, order) } else { :stop(ticket) }
       Message.to_helper(HelperId(id), OwnerId(id), request)
     }),
   })

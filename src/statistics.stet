@@ -1,4 +1,4 @@
-// Watches a run, and reports how the backlog went and how each owner fared.
+// Watches a run, and makes the tables that show how the backlog went and how each owner fared.
 import unicode
 import ./clusters { Cluster, Event, Site }
 import ./customers { KeyCount }
@@ -35,19 +35,19 @@ data Sample {
   ticks_paused: Int = 0,
 }
 
-pub type Report {
+pub type Statistics {
   keys: KeyCount,
   tallies: List<Tally>,
   samples: List<Sample> = [],
   row_ticks: Int = first_row_ticks,
 }
 
-pub fn Report.new(owner_count: Size, keys: KeyCount) -> Report {
-  Report { keys, tallies: List.filled(owner_count, Tally {}) }
+pub fn Statistics.new(owner_count: Size, keys: KeyCount) -> Statistics {
+  Statistics { keys, tallies: List.filled(owner_count, Tally {}) }
 }
 
 // Call this after each step, with that step's events.
-pub fn Report.watch(edit self, cluster: Cluster, happened: [Event]) {
+pub fn Statistics.watch(edit self, cluster: Cluster, happened: [Event]) {
   for event in happened {
     if event is :owner(id, owner_event) { @tallies[Int(id)].count(owner_event) }
   }
@@ -85,7 +85,7 @@ fn Tally.count(edit self, event: OwnerEvent) {
   }
 }
 
-fn Report.sample(self, cluster: Cluster) -> Sample {
+fn Statistics.sample(self, cluster: Cluster) -> Sample {
   var files_searched = 0
   for at in 0..sampled_keys {
     files_searched += cluster.sites.sum(site => site.owner.db.read_cost(at * @keys / sampled_keys))
@@ -102,7 +102,7 @@ fn Report.sample(self, cluster: Cluster) -> Sample {
   }
 }
 
-pub fn Report.timeline(self) -> Text {
+pub fn Statistics.timeline(self) -> Text {
   var rows: List<List<Text>> = [
     [
       "tick", "installed", "rejected", "ticks paused", "writes waiting", "files/read", "backlog",
@@ -132,7 +132,7 @@ pub fn Report.timeline(self) -> Text {
   unicode.format_table(rows, List.filled(rows[0].size, unicode.Align.right))
 }
 
-pub fn Report.totals(self, cluster: Cluster) -> Text {
+pub fn Statistics.totals(self, cluster: Cluster) -> Text {
   var rows: List<List<Text>> = [
     [
       "", "writes", "mean wait", "pauses", "ticks paused", "ticks merging", "installed", "rejected",
@@ -164,7 +164,7 @@ fn mean_wait(site: Site) -> Text {
   if counts.writes == 0 { "-" } else { (F64(counts.ticks_waited) / F64(counts.writes)).to_fixed(1) }
 }
 
-pub fn Report.conclusion(self, cluster: Cluster) -> Text {
+pub fn Statistics.conclusion(self, cluster: Cluster) -> Text {
   network = cluster.network
   markers = @tallies.sum(tally => tally.markers_dropped)
   reads = cluster.sites.sum(site => site.customers.counts.reads)
@@ -177,7 +177,7 @@ pub fn Report.conclusion(self, cluster: Cluster) -> Text {
 
 // Nobody knows that merging was of use until it's installed, so the waste is what's left at the
 // end.
-pub fn Report.costs(self, cluster: Cluster) -> Text {
+pub fn Statistics.costs(self, cluster: Cluster) -> Text {
   used = @tallies.sum(tally => tally.helper_ticks_used)
   wasted = cluster.machines.sum(machine => machine.time.merging) - used
   down = cluster.machines.sum(machine => machine.time.down)

@@ -15,21 +15,22 @@ const overloaded = Scenario {
   conditions: Conditions { max_delay: 1, loss: 0, repeats: 0 },
 }
 
-fn watch_until(scenario: Scenario, tick: Tick) -> (Report, Cluster) {
-  var cluster = Cluster(scenario), report = Report(scenario.owner_count, scenario.workload.keys)
+fn watch_until(scenario: Scenario, tick: Tick) -> (Statistics, Cluster) {
+  var cluster = Cluster(scenario)
+  var statistics = Statistics(scenario.owner_count, scenario.workload.keys)
   while cluster.now < tick and not cluster.is_finished() {
     happened = cluster.step()
-    report.watch(cluster, happened)
+    statistics.watch(cluster, happened)
   }
 
-  (report, cluster)
+  (statistics, cluster)
 }
 
 // Each owner's fourth file is made at tick 127. From then on it's merging, and takes 3 writes a
 // tick, so at tick 150 it has taken 128 * 8 + 22 * 3 = 1090 of its 1280.
 test "the timeline adds up the owners' backlogs and waiting writes, and averages files/read" {
-  (report, _) = watch_until(overloaded, 150)
-  expect timeline_rows(report.timeline()).map(row => row.cells.values()) == [
+  (statistics, _) = watch_until(overloaded, 150)
+  expect timeline_rows(statistics.timeline()).map(row => row.cells.values()) == [
     ["50", "0", "0", "0", "{3 * 100}", "1.0", "0", "0", ""],
     ["100", "0", "0", "0", "{3 * 200}", "3.0", "0", "0", ""],
     ["150", "0", "0", "0", "{3 * 190}", "4.0", "{3 * 1024}", "+{3 * 1024}", "#".repeat(30)],
@@ -39,21 +40,21 @@ test "the timeline adds up the owners' backlogs and waiting writes, and averages
 // In 4 ticks, 40 writes arrive. The ones left over after each tick are 2, 4, 6, 8 and 0, which
 // makes 20 ticks of waiting. There are only 5 reads.
 test "mean wait is the ticks waited for each write" {
-  (report, cluster) = watch_until(Scenario { ..overloaded, write_ticks: 4 }, 1000)
-  rows = owner_rows(report.totals(cluster))
+  (statistics, cluster) = watch_until(Scenario { ..overloaded, write_ticks: 4 }, 1000)
+  rows = owner_rows(statistics.totals(cluster))
   expect rows.map(row => row.text("owner")) == ["owner 1", "owner 2", "owner 3"]
   expect rows.all(row => row.text("writes") == "40" and row.text("mean wait") == "0.5")
 }
 
 test "there's no mean wait without writes" {
-  (report, cluster) = watch_until(Scenario { ..overloaded, write_ticks: 0 }, 1000)
-  expect owner_rows(report.totals(cluster)).all(row => row.text("mean wait") == "-")
+  (statistics, cluster) = watch_until(Scenario { ..overloaded, write_ticks: 0 }, 1000)
+  expect owner_rows(statistics.totals(cluster)).all(row => row.text("mean wait") == "-")
 }
 
 // One key makes a merge of one part, with 1,024 entries, which takes 41 ticks.
 test "ticks merging counts the time that an owner spends on its own parts" {
-  (report, cluster) = watch_until(overloaded, 1000)
-  expect owner_rows(report.totals(cluster)).all(row => row.text("ticks merging") == "41")
+  (statistics, cluster) = watch_until(overloaded, 1000)
+  expect owner_rows(statistics.totals(cluster)).all(row => row.text("ticks merging") == "41")
 }
 
 // The owners differ here, and so do the keys, so a row can't come from just some of either.
@@ -67,11 +68,11 @@ test "each row and each owner's totals agree with a plain count, in a rough run"
     conditions: Conditions { max_delay: 3, loss: 5, repeats: 10 },
   })
 
-  var report = Report(3, 3000), expected = Map<Text, List<Text>>()
+  var statistics = Statistics(3, 3000), expected = Map<Text, List<Text>>()
   var story = List<Event>(), ticks_paused = [0; 3], ticks_merging = [0; 3]
   while not cluster.is_finished() {
     happened = cluster.step()
-    report.watch(cluster, happened)
+    statistics.watch(cluster, happened)
     story.extend(happened)
 
     var waiting = 0, backlog = 0, searched = 0
@@ -88,7 +89,7 @@ test "each row and each owner's totals agree with a plain count, in a rough run"
     expected["{cluster.now}"] = ["{waiting}", (F64(searched) / 300.0).to_fixed(1), "{backlog}"]
   }
 
-  rows = timeline_rows(report.timeline())
+  rows = timeline_rows(statistics.timeline())
   expect rows.size > 16
   peak = rows.map(row => row.number("backlog")).max() else panic("there are rows")
   for row in rows {
@@ -97,7 +98,7 @@ test "each row and each owner's totals agree with a plain count, in a rough run"
     expect row.text("bar") == "#".repeat((30 * row.number("backlog")).ceil_div(peak))
   }
 
-  for id, row in owner_rows(report.totals(cluster)) {
+  for id, row in owner_rows(statistics.totals(cluster)) {
     own = story.filter_map(event => if event is :owner(owner, what) and Int(owner) == id {
       what
     } else {
@@ -123,5 +124,5 @@ test "each row and each owner's totals agree with a plain count, in a rough run"
     0
   })
 
-  expect markers > 0 and report.conclusion(cluster).contains("markers dropped: {markers}.\n")
+  expect markers > 0 and statistics.conclusion(cluster).contains("markers dropped: {markers}.\n")
 }
