@@ -1,3 +1,4 @@
+import ./chances { Percent }
 import ./messages { Message }
 import ./runs { Key }
 import ./tables { Table }
@@ -272,7 +273,7 @@ test "every rule holds in any small cluster" (
   helper_count: Few,
   snapshots: Few,
   spread: Spread,
-  deletes: network.Percent,
+  deletes: Percent,
   risks: Risks,
   conditions: Conditions,
   grace_ticks: u8,

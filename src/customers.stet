@@ -1,8 +1,8 @@
 // One owner's simulated customers. They write and read at random, and check every answer against
 // their own plain record of what they wrote.
 import random
+import ./chances { Percent, happens }
 import ./messages { Tick }
-import ./network { Percent, happens }
 import ./owners { Outbox, Owner }
 import ./runs { Key, Sequence }
 import ./tables { Table }

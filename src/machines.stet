@@ -1,8 +1,8 @@
 // The simulated machine that a helper runs on, and the ways that it goes wrong.
 import random
+import ./chances { Percent, happens }
 import ./helpers { Helper }
 import ./messages { HelperId, Message, OwnerId, Request, Tick }
-import ./network { Percent, happens }
 
 pub type Fault =
   | crash   // It loses its part and its messages, and restarts later.

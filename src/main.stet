@@ -1,10 +1,11 @@
 // The command. It reads a scenario from its options, runs it and prints what happens.
 import cli
+import ./chances { Percent }
 import ./clusters { Cluster, Event, Scenario }
 import ./customers { KeyCount, Workload }
 import ./machines { Risks }
 import ./narration
-import ./network { Conditions, Delay, Percent }
+import ./network { Conditions, Delay }
 import ./owners
 import ./plans { PauseFiles }
 import ./statistics { Statistics }

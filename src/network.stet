@@ -1,11 +1,9 @@
 // A simulated network that delays, reorders, loses and repeats messages.
 import random
+import ./chances { Percent, happens }
 import ./messages { Message, Tick }
 
-pub type Percent = Int where 0 <= it <= 100
 pub type Delay = Int where 1 <= it <= 4_294_967_295
-
-pub fn happens(edit rng: random.Rng, chance: Percent) -> Bool { rng.below(100) < chance }
 
 pub data Conditions { max_delay: Delay, loss: Percent, repeats: Percent }
 
