@@ -5,7 +5,7 @@ import ./events { OwnerEvent }
 import ./machines { Delivery, Machine, Risks, Trouble }
 import ./messages { HelperId, OwnerId, Tick }
 import ./network { Conditions, Network }
-import ./owners { Outbox, Owner }
+import ./owners { Backups, Outbox, Owner }
 import ./plans { PauseFiles }
 import ./turns { Queue }
 
@@ -21,8 +21,8 @@ pub data Scenario {
   workload: Workload,
   risks: Risks,
   conditions: Conditions,
-  grace_ticks: u32? = none,  // How long a part may overrun before it's backed up, if it ever is.
-  pause_files: PauseFiles = owners.default_pause_files,
+  backups: Backups,
+  pause_files: PauseFiles,
 }
 
 pub type Event = owner(OwnerId, OwnerEvent) | helper(HelperId, Trouble)
@@ -51,13 +51,13 @@ pub fn Cluster.new(scenario: Scenario) -> Cluster {
     workload,
     risks,
     conditions,
-    grace_ticks,
+    backups,
     pause_files,
   } = scenario
 
   Cluster {
     sites: List.filled_by(owner_count, id => Site {
-      owner: Owner(OwnerId(id), helper_count > 0, grace_ticks, pause_files),
+      owner: Owner(OwnerId(id), helper_count > 0, backups, pause_files),
       customers: Customers(workload, random.stream(seed, 2 * id + 1)),
     }),
     machines: List.filled_by(helper_count, id => {

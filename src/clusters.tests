@@ -12,6 +12,8 @@ const usual = Scenario {
   workload: Workload { writes_per_tick: 4, keys: 5000, deletes: 20, snapshots: 2 },
   risks: Risks { crashes: 5, stalls: 10 },
   conditions: Conditions { max_delay: 3, loss: 2, repeats: 2 },
+  backups: :off,
+  pause_files: 8,
 }
 
 // Changes a value behind the customers' backs, as a bug in an owner might.
@@ -170,7 +172,7 @@ test "every rule holds while several owners' workers race on a bad network" {
     workload: Workload { ..usual.workload, writes_per_tick: 8 },
     risks: Risks { crashes: 5, stalls: 30 },
     conditions: Conditions { max_delay: each(3, 15), loss: 5, repeats: 50 },
-    grace_ticks: 0,
+    backups: :after(0),
   })
 
   expect story.any(event => event is :owner(_, :backed_up(_, :helper(_))))
@@ -186,7 +188,7 @@ test "the backlog clears even if the helpers or the network never work" {
   )
 
   _ = run(scenario)
-  _ = run(Scenario { ..scenario, grace_ticks: 0 })
+  _ = run(Scenario { ..scenario, backups: :after(0) })
 }
 
 test "every rule holds while each owner is paused at a low or a high limit" {
@@ -196,7 +198,7 @@ test "every rule holds while each owner is paused at a low or a high limit" {
     write_ticks: 800,
     workload: Workload { ..usual.workload, writes_per_tick: 8, keys: each(1, 5000) },
     risks: Risks { crashes: 5, stalls: 100 },
-    grace_ticks: if each(false, true) { 100 } else { none },
+    backups: each(Backups.off, :after(100)),
     pause_files: limit,
   })
 
@@ -295,7 +297,7 @@ test "every rule holds in any small cluster" (
     workload,
     risks,
     conditions,
-    grace_ticks: if each(false, true) { grace_ticks } else { none },
+    backups: each(Backups.off, :after(grace_ticks)),
     pause_files: each(8, pause_files),
   })
 }
@@ -333,7 +335,7 @@ test "an owner is never first ahead of a rival twice, unless the rival was first
     ..rivalry(owner_count, helper_count),
     seed,
     risks,
-    grace_ticks: grace_ticks.map(ticks => u32(ticks)),
+    backups: if grace_ticks is some(ticks) { :after(ticks) } else { :off },
   })
 
   var has_beaten = Set<(OwnerId, OwnerId)>()
@@ -361,7 +363,7 @@ test "owners with the same workload get about the same share of too few helpers"
     write_ticks: 5000,
     workload: Workload { writes_per_tick: 8, keys: 1, deletes: 0, snapshots: 0 },
     risks: Risks { crashes: 0, stalls: 0 },
-    grace_ticks: if each(false, true) { 0 } else { none },
+    backups: each(Backups.off, :after(0)),
   })
 
   var shares = List.filled(owner_count, 0)

@@ -1,11 +1,9 @@
-import ./messages { OwnerId }
-
 const workload = Workload { writes_per_tick: 8, keys: 50, deletes: 20, snapshots: 2 }
 
 // The owner never ticks here, so it never merges.
 fn serve(asked: Workload, ticks: Int) -> (Customers, Owner) {
   var customers = Customers(asked, random.new(1))
-  var owner = Owner(OwnerId(0), false), outbox = Outbox {}
+  var owner = owners.without_helpers(), outbox = Outbox {}
   for now in 0..ticks {
     customers.bring_writes()
     customers.tick(edit owner, now, edit outbox)

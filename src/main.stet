@@ -6,7 +6,6 @@ import ./customers { KeyCount, Workload }
 import ./machines { Risks }
 import ./narration
 import ./network { Conditions, Delay }
-import ./owners
 import ./plans { PauseFiles }
 import ./statistics { Statistics }
 
@@ -27,7 +26,7 @@ data Options {
   delay: Delay = 3,  // the most ticks that a message can take
   loss: Percent = 2,  // percent of messages that are lost
   repeats: Percent = 2,  // percent of the other messages that arrive twice
-  pause: PauseFiles = owners.default_pause_files,  // pause writers while level 0 has N files
+  pause: PauseFiles = 8,  // pause writers while level 0 has N files
   backup: u32?,  // also give a part to another worker once it has overrun by more than N ticks
   costs: Bool,  // also show what the helpers' time bought, and how many backups won
   verbose: Bool,  // also show each plan, and who is given each part
@@ -52,7 +51,7 @@ fn Options.scenario(self) -> Scenario {
     },
     risks: Risks { crashes: @crashes, stalls: @stalls },
     conditions: Conditions { max_delay: @delay, loss: @loss, repeats: @repeats },
-    grace_ticks: @backup,
+    backups: if @backup is some(ticks) { :after(ticks) } else { :off },
     pause_files: @pause,
   }
 }

@@ -50,7 +50,7 @@ test "each option reaches its own place in the scenario" {
     workload: Workload { writes_per_tick: 15, keys: 16, deletes: 17, snapshots: 18 },
     risks: Risks { crashes: 19, stalls: 20 },
     conditions: Conditions { max_delay: 21, loss: 22, repeats: 23 },
-    grace_ticks: 24,
+    backups: :after(24),
     pause_files: 25,
   }
 }

@@ -15,8 +15,6 @@ import ./plans { PauseFiles, Plan }
 pub const memory_entries = 256
 const file_entries = 256
 
-pub const default_pause_files = 8
-
 const writes_per_tick = 8
 const writes_per_tick_while_merging = 3
 
@@ -35,6 +33,11 @@ const max_helpers_asked = 50
 // So could planning a merge again each time that it's overdue, since its parts start afresh.
 const max_overdue_tries = 3
 
+// Whether a part that has overrun is also given to another worker.
+pub type Backups =
+  | off
+  | after(grace_ticks: u32)  // It is, once it has overrun by more than this.
+
 pub data Outbox { messages: List<Message> = [], events: List<OwnerEvent> = [] }
 
 pub type Owner {
@@ -44,8 +47,8 @@ pub type Owner {
   pub readonly own_work: Work? = none,
   pub readonly backups_won: Int = 0,
   has_helpers: Bool,
-  grace_ticks: u32?,  // How long a part may overrun before it's backed up. If none, it never is.
-  pause_files: PauseFiles,  // Writers are paused while level 0 has this many files.
+  backups: Backups,
+  pause_files: PauseFiles,              // Writers are paused while level 0 has this many files.
   offers: Map<HelperId, Tick> = Map(),  // When each idle helper last said so.
   jobs: List<Job> = [],
   merges_planned: Int = 0,
@@ -61,7 +64,7 @@ pub type Owner {
   claim every job in @jobs { job.output_level > 0 }
 
   // Without backups, no part ever has two workers, so nobody loses a race or is stopped.
-  claim if @grace_ticks is none {
+  claim if @backups is :off {
     every job in @jobs, part in job.parts { part.leases.size <= 1 }
   }
 
@@ -158,14 +161,14 @@ pub type Owner {
 pub fn Owner.new(
   id: OwnerId,
   has_helpers: Bool,
-  grace_ticks: u32? = none,
-  pause_files: PauseFiles = default_pause_files,
+  backups: Backups,
+  pause_files: PauseFiles,
 ) -> Owner {
   claim every key: Key, as_of: Sequence { result.db.get(key, as_of) is none }
   claim result.pause_files == pause_files and result.is_merging_if_paused()
   claim result.is_paused_just_if_crowded() and result.wants_own_work()
 
-  Owner { id, has_helpers, grace_ticks, pause_files }
+  Owner { id, has_helpers, backups, pause_files }
 }
 
 pub fn Owner.is_settled(self) -> Bool { @jobs.is_empty() and @own_work is none }
@@ -417,13 +420,13 @@ fn Owner.hand_out_all(edit self, now: Tick, edit outbox: Outbox) {
   claim stops(outbox.messages) == stops(old outbox.messages)
 
   @hand_out_parts(:first_workers, now, edit outbox)
-  grace = @grace_ticks else return
+  :after(grace) = @backups else return
   @hand_out_parts(:backups(grace), now, edit outbox)
 }
 
 // The oldest merge goes first.
 fn Owner.hand_out_parts(edit self, round: Round, now: Tick, edit outbox: Outbox) {
-  proved require round is :first_workers or @grace_ticks is not none
+  proved require round is :first_workers or @backups is not :off
   claim @has_ended_lost(old outbox.events, outbox.events)
   claim gave_out_only_new_orders(old self, self, old outbox.messages, outbox.messages)
   claim stops(outbox.messages) == stops(old outbox.messages)
@@ -455,7 +458,7 @@ fn Owner.hand_out(
 ) {
   proved require at < @jobs.size and number < @jobs[at].parts.size
   proved require @jobs[at].parts[number].has_room() and not @jobs[at].parts[number].is_with(worker)
-  proved require @grace_ticks is not none or @jobs[at].parts[number].is_waiting()
+  proved require @backups is not :off or @jobs[at].parts[number].is_waiting()
   claim @has_ended_lost(old outbox.events, outbox.events)
   claim gave_out_only_new_orders(old self, self, old outbox.messages, outbox.messages)
   claim stops(outbox.messages) == stops(old outbox.messages)

@@ -1,3 +1,11 @@
+pub fn without_helpers(pause_files: PauseFiles = 8) -> Owner {
+  Owner(OwnerId(0), has_helpers: false, backups: :off, pause_files: pause_files)
+}
+
+fn with_helpers(backups: Backups = :off, pause_files: PauseFiles = 8) -> Owner {
+  Owner(OwnerId(0), has_helpers: true, backups: backups, pause_files: pause_files)
+}
+
 // Writes enough to make this many files in level 0. Each has the same keys, and so 4 of them make a
 // merge of 2 parts, which take 21 ticks each.
 fn Owner.fill(edit self, file_count: Int, now: Tick, edit outbox: Outbox) {
@@ -9,7 +17,7 @@ fn Owner.fill(edit self, file_count: Int, now: Tick, edit outbox: Outbox) {
 fn Owner.levels(self) -> List<Size> { @db.files.map(file => file.level) }
 
 test "an owner with no helpers merges by itself, and has less time for writes meanwhile" {
-  var owner = Owner(OwnerId(0), false), outbox = Outbox {}
+  var owner = without_helpers(), outbox = Outbox {}
   owner.fill(4, 0, edit outbox)
   expect owner.write_capacity() == 8
 
@@ -33,7 +41,7 @@ test "an owner with no helpers merges by itself, and has less time for writes me
 }
 
 test "an install counts the markers that all of its parts dropped" {
-  var owner = Owner(OwnerId(0), false), outbox = Outbox {}
+  var owner = without_helpers(), outbox = Outbox {}
   owner.fill(3, 0, edit outbox)
   for key in 0..256 { owner.write(key, none, 0, edit outbox) }
   for now in 0..=42 { owner.tick(now, edit outbox) }
@@ -43,7 +51,7 @@ test "an install counts the markers that all of its parts dropped" {
 
 // With one key, 12 files make a single part, which takes 123 ticks.
 test "a merge isn't overdue while the owner itself is working on it" {
-  var owner = Owner(OwnerId(0), false), outbox = Outbox {}
+  var owner = without_helpers(), outbox = Outbox {}
   for _ in 0..12 {
     for _ in 0..256 { owner.db.write(0, 1) }
     owner.db.flush()
@@ -55,7 +63,7 @@ test "a merge isn't overdue while the owner itself is working on it" {
 }
 
 test "writers are paused from the eighth file in level 0 until a merge makes room" {
-  var owner = Owner(OwnerId(0), false), outbox = Outbox {}
+  var owner = without_helpers(), outbox = Outbox {}
   owner.fill(7, 0, edit outbox)
   expect owner.paused_since is none
 
@@ -68,7 +76,7 @@ test "writers are paused from the eighth file in level 0 until a merge makes roo
 
 test "whatever the limit, a pause lasts from the file that reaches it until the first install" {
   limit = each(1, 2, 3, 4, 5, 20, 100)
-  var owner = Owner(OwnerId(0), false, pause_files: limit), outbox = Outbox {}
+  var owner = without_helpers(pause_files: limit), outbox = Outbox {}
   owner.fill(limit - 1, 0, edit outbox)
   expect owner.paused_since is none and owner.is_settled() == (limit <= 4)
 
@@ -84,7 +92,7 @@ test "whatever the limit, a pause lasts from the file that reaches it until the 
 }
 
 test "a higher limit doesn't put off merging, and all of level 0 goes down together" {
-  var owner = Owner(OwnerId(0), false, pause_files: 20), outbox = Outbox {}
+  var owner = without_helpers(pause_files: 20), outbox = Outbox {}
   owner.fill(19, 0, edit outbox)
   for now in 0..=42 { owner.tick(now, edit outbox) }
   expect outbox.events.filter_map(event => if event is :planned(plan) {
@@ -112,10 +120,8 @@ fn Owner.answer(edit self, sent: Sent, now: Tick, edit outbox: Outbox) {
   @receive(sent.helper, :done(sent.ticket, sent.order.carry_out()), now, edit outbox)
 }
 
-const never_back_up: u32? = none
-
-fn with_merge_due(grace_ticks: u32? = never_back_up) -> Owner {
-  var owner = Owner(OwnerId(0), true, grace_ticks), outbox = Outbox {}
+fn with_merge_due(backups: Backups = :off) -> Owner {
+  var owner = with_helpers(backups), outbox = Outbox {}
   owner.fill(4, 0, edit outbox)
   owner
 }
@@ -195,7 +201,7 @@ test "a part that a busy helper turns down goes to the next" {
 }
 
 test "an old offer isn't taken up" {
-  var owner = Owner(OwnerId(0), true), outbox = Outbox {}
+  var owner = with_helpers(), outbox = Outbox {}
   owner.receive(HelperId(1), :idle, 0, edit outbox)
   owner.fill(4, 11, edit outbox)
   owner.tick(11, edit outbox)
@@ -241,7 +247,7 @@ test "the owner merges by itself at once if its writers are paused" {
 
 test "the owner waits for a helper until its own limit is reached" {
   limit = each(2, 5, 12)
-  var owner = Owner(OwnerId(0), true, pause_files: limit), outbox = Outbox {}
+  var owner = with_helpers(pause_files: limit), outbox = Outbox {}
   for files in 1..=limit {
     owner.fill(1, files, edit outbox)
     owner.tick(files, edit outbox)
@@ -391,7 +397,7 @@ fn Owner.tick_among(edit self, habits: [Habit], edit hung: Map<HelperId, Ticket>
   @tick(now, edit outbox)
   for message in outbox.messages.take() {
     :to_helper(helper, _, :order(ticket, order)) = message else {
-      expect @grace_ticks is not none  // It's a stop, which none of these helpers heeds.
+      expect @backups is not :off  // It's a stop, which none of these helpers heeds.
       continue
     }
 
@@ -407,7 +413,7 @@ fn Owner.tick_among(edit self, habits: [Habit], edit hung: Map<HelperId, Ticket>
 // A simulated fault ends within 400 ticks, but these helpers never change their ways.
 test "writers are resumed and the backlog clears, whatever three helpers keep doing" {
   habits = [each(Habit.all), each(Habit.all), each(Habit.all)]
-  var owner = with_merge_due(each(never_back_up, 0))
+  var owner = with_merge_due(each(Backups.off, :after(0)))
   var outbox = Outbox {}
   var hung = Map<HelperId, Ticket>()
   owner.fill(4, 0, edit outbox)
@@ -420,7 +426,7 @@ test "writers are resumed and the backlog clears, whatever three helpers keep do
 test "writers are resumed at any limit, whatever the helpers keep doing" {
   habits = List.filled(3, each(Habit.all))
   limit = each(1, 3, 4, 20)
-  var owner = Owner(OwnerId(0), true, each(never_back_up, 0), limit), outbox = Outbox {}
+  var owner = with_helpers(each(Backups.off, :after(0)), pause_files: limit), outbox = Outbox {}
   var hung = Map<HelperId, Ticket>()
   owner.fill(limit, 0, edit outbox)
   expect owner.paused_since == 0
@@ -431,7 +437,7 @@ test "writers are resumed at any limit, whatever the helpers keep doing" {
 
 // The helper is sound, and offers itself again after each part. It's the network that's at fault.
 test "writers are resumed even if every answer is lost and old heartbeats keep arriving" {
-  var owner = with_merge_due(each(never_back_up, 0))
+  var owner = with_merge_due(each(Backups.off, :after(0)))
   var outbox = Outbox {}
   var heartbeats = List<Report>()
   owner.fill(4, 0, edit outbox)
@@ -470,7 +476,7 @@ fn Owner.hear_of(edit self, pending: Pending, now: Tick, edit outbox: Outbox) ->
 test "every write is taken and the backlog clears, whatever becomes of each order" (fates: Fates) {
   set_time_limit(120s)
   write_count = 20 * memory_entries
-  var owner = Owner(OwnerId(0), true, each(never_back_up, 0)), pending = List<Pending>()
+  var owner = with_helpers(each(Backups.off, :after(0))), pending = List<Pending>()
   var now = 0, orders_sent = 0, last_install = 0
   while owner.db.latest < write_count or owner.backlog() > 0 {
     var outbox = Outbox {}
@@ -521,7 +527,7 @@ fn placings(orders: [Sent]) -> List<(Int, Int, Int)> {
 
 // Helpers 1 and 2 were given the parts at tick 0, and both are late from tick 22.
 fn with_parts_out(edit outbox: Outbox) -> (Owner, List<Sent>) {
-  var owner = with_merge_due(0)
+  var owner = with_merge_due(backups: :after(0))
   orders = owner.orders_at(0, [1, 2], edit outbox)
   (owner, orders)
 }
@@ -577,7 +583,7 @@ test "the owner backs up a part only if writers are paused and no helper is idle
 
 test "the owner backs up a part once its own limit is reached" {
   limit = each(5, 12)
-  var owner = Owner(OwnerId(0), true, 0, limit), outbox = Outbox {}
+  var owner = with_helpers(backups: :after(0), pause_files: limit), outbox = Outbox {}
   owner.fill(4, 0, edit outbox)
   expect owner.orders_at(0, [1, 2], edit outbox).size == 2
   for files in 5..=limit {

@@ -8,7 +8,7 @@ import ./tables { File }
 pub const level_0_merge_files = 4
 
 // Writers are paused while level 0 has this many files. It can't grow then, so it's due even if
-// that's too few for the rule above.
+// that's fewer than `level_0_merge_files`.
 pub type PauseFiles = Int where 1 <= it <= 100
 
 // A deeper level is merged once it has more than its share of entries, which grows with each level.

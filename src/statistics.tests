@@ -13,6 +13,8 @@ const overloaded = Scenario {
   workload: Workload { writes_per_tick: 10, keys: 1, deletes: 0, snapshots: 0 },
   risks: Risks { crashes: 0, stalls: 0 },
   conditions: Conditions { max_delay: 1, loss: 0, repeats: 0 },
+  backups: :off,
+  pause_files: 8,
 }
 
 fn watch_until(scenario: Scenario, tick: Tick) -> (Statistics, Cluster) {
