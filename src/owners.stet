@@ -38,6 +38,12 @@ pub type Backups =
   | off
   | after(grace_ticks: u32)  // It is, once it has overrun by more than this.
 
+// The owner counts these itself, since no event tells a watcher that a backup has won.
+pub data BackupCounts {
+  given: Int = 0,
+  won: Int = 0,  // Those whose answer was kept.
+}
+
 pub data Outbox { messages: List<Message> = [], events: List<OwnerEvent> = [] }
 
 pub type Owner {
@@ -45,7 +51,7 @@ pub type Owner {
   pub readonly db: Table = Table(),
   pub readonly paused_since: Tick? = none,
   pub readonly own_work: Work? = none,
-  pub readonly backups_won: Int = 0,
+  pub readonly backup_counts: BackupCounts = BackupCounts {},
   has_helpers: Bool,
   backups: Backups,
   pause_files: PauseFiles,              // Writers are paused while level 0 has this many files.
@@ -469,6 +475,7 @@ fn Owner.hand_out(
   ticket = Ticket { merge: job.id, part: number, attempt: job.parts[number].assign(worker, now) }
   order = order_for(@db, job.inputs, job.parts[number].range)
   outbox.events.push(if is_backup { :backed_up(ticket, worker) } else { :assigned(ticket, worker) })
+  if is_backup { @backup_counts.given += 1 }
   match worker {
     :owner => @own_work = Work(ticket, order)
     :helper(helper) => {
@@ -583,7 +590,7 @@ fn Owner.take_answer(
     return
   }
 
-  if part.answer?.lease.is_backup == true { @backups_won += 1 }
+  if part.answer?.lease.is_backup == true { @backup_counts.won += 1 }
   if @own_work is some(work) and work.ticket.is_for_same_part(ticket) { @own_work = none }
   send_stops(@id, ticket, rivals, edit outbox.messages)
   if @jobs[at].is_finished() { @finish(@jobs.remove(at), now, edit outbox) }

@@ -728,13 +728,13 @@ test "a backup has won once its answer is kept, even if its merge is then reject
   var (owner, first) = with_parts_out(edit outbox)
   backups = owner.orders_at(22, [3, 4], edit outbox)
   for sent in owner.orders_at(121, [5, 6], edit outbox) { owner.answer(sent, 122, edit outbox) }
-  expect owner.backups_won == 0
+  expect owner.backup_counts.won == 0
 
   for sent in [backups[0], backups[0], first[1], backups[1]] {
     owner.answer(sent, 123, edit outbox)
   }
 
-  expect outbox.events.has(:merge_rejected(1, :inputs_replaced)) and owner.backups_won == 1
+  expect outbox.events.has(:merge_rejected(1, :inputs_replaced)) and owner.backup_counts.won == 1
 }
 
 test "an install counts the helpers' time, and not the owner's" {

@@ -21,7 +21,6 @@ data Tally {
   ticks_paused: Int = 0,
   ticks_merging: Int = 0,
   helper_ticks_used: Int = 0,
-  backups: Int = 0,
 }
 
 // All of the owners at one moment. The last three are totals since the start.
@@ -79,9 +78,13 @@ fn Tally.count(edit self, event: OwnerEvent) {
     :merge_rejected(_, _) => @merges_rejected += 1
     :abandoned(_) => @merges_abandoned += 1
     :answer_rejected(_, _, _) => @answers_rejected += 1
-    :backed_up(_, _) => @backups += 1
     :paused(_) => @pauses += 1
-    :planned(_) | :assigned(_, _) | :helper_lost(_, _) | :overdue(_) | :resumed(_) => {}
+    :planned(_)
+      | :assigned(_, _)
+      | :backed_up(_, _)
+      | :helper_lost(_, _)
+      | :overdue(_)
+      | :resumed(_) => {}
   }
 }
 
@@ -182,8 +185,8 @@ pub fn Statistics.costs(self, cluster: Cluster) -> Text {
   wasted = cluster.machines.sum(machine => machine.time.merging) - used
   down = cluster.machines.sum(machine => machine.time.down)
   idle = cluster.machines.sum(machine => machine.time.idle)
-  backups = @tallies.sum(tally => tally.backups)
-  won = cluster.sites.sum(site => site.owner.backups_won)
+  backups = cluster.sites.sum(site => site.owner.backup_counts.given)
+  won = cluster.sites.sum(site => site.owner.backup_counts.won)
   """
     Helper ticks used: {used}. Wasted: {wasted}. Down: {down}. Idle: {idle}.
     Backups: {backups}. Won: {won}.
