@@ -55,6 +55,11 @@ pub spec fn Job.pieces_with(self, last: Piece) -> [Piece] {
   @parts.map(part => part.answer?.piece else last)
 }
 
+// Returns none if the ticket's merge is over.
+pub fn part_for(under_way: [Job], ticket: Ticket) -> edit Part? {
+  (try under_way.first_where(job => job.id == ticket.merge)).parts[ticket.part]
+}
+
 pub fn Job.is_finished(self) -> Bool { @parts.all(part => part.answer is not none) }
 
 pub fn Job.has_stuck_helper(self, now: Tick) -> Bool {

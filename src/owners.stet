@@ -85,50 +85,50 @@ pub type Owner {
   }
 
   // Writers are paused just while level 0 is at the limit, and it never goes over.
-  claim every method except [part] { @pause_files == old @pause_files }
-  claim every method except [part] {
+  claim every method { @pause_files == old @pause_files }
+  claim every method {
     if (old self).is_paused_just_if_crowded() { @is_paused_just_if_crowded() }
   }
 
   // Whatever the limit, they're never left paused with no merge to wait for.
-  claim every method except [update_pause, part] {
+  claim every method except [update_pause] {
     if (old self).is_paused_just_if_crowded() and (old self).is_merging_if_paused() {
       @is_merging_if_paused()
     }
   }
 
   // It never goes on working at a part that it has lost, or one of an abandoned merge.
-  claim every method except [receive, part] {
+  claim every method except [receive] {
     if (old self).wants_own_work() { @wants_own_work() }
   }
 
   // A ticket names the same work and the same worker for good, and once it ends it stays ended.
-  claim every method except [part] {
+  claim every method {
     every merge: Int, plan: Plan {
       if (old self).keeps_to(merge, plan) { @keeps_to(merge, plan) }
     }
   }
 
-  claim every method except [part] {
+  claim every method {
     every ticket: Ticket, worker: Worker {
       if (old self).is_closed_to_others(ticket, worker) { @is_closed_to_others(ticket, worker) }
     }
   }
 
-  claim every method except [part] {
+  claim every method {
     every ticket: Ticket {
       if (old self).has_given_out(ticket) { @has_given_out(ticket) }
     }
   }
 
-  claim every method except [part] {
+  claim every method {
     every ticket: Ticket {
       if (old self).has_ended(ticket) { @has_ended(ticket) }
     }
   }
 
   // An answer that has been accepted is kept for as long as its merge lasts.
-  claim every method except [part] {
+  claim every method {
     every ticket: Ticket, piece: Piece {
       if (old self).has_kept(ticket, piece) { @has_kept(ticket, piece) }
     }
@@ -136,14 +136,14 @@ pub type Owner {
 
   // Until its last answer comes in, a merge is given up only if one of its inputs has been
   // replaced.
-  claim every method except [receive, tick, take_answer, part] {
+  claim every method except [receive, tick, take_answer] {
     every merge: Int, inputs: List<File> {
       if (old self).sees_through(merge, inputs) { @sees_through(merge, inputs) }
     }
   }
 
-  // Only a customer's own request changes what any reader is told. (`part` just lends a part.)
-  claim every method except [write, open_snapshot, close_snapshot, part] {
+  // Only a customer's own request changes what any reader is told.
+  claim every method except [write, open_snapshot, close_snapshot] {
     tables.same_answers(old @db, @db)
   }
 
@@ -156,11 +156,10 @@ pub type Owner {
     tick,
     take_answer,
     finish,
-    part,
   ] { @db == old @db }
 
   // Customers never spoil a merge that's under way, however much they write.
-  claim every method except [receive, tick, take_answer, finish, part] {
+  claim every method except [receive, tick, take_answer, finish] {
     tables.spoils_no_merge(old @db, @db)
   }
 
@@ -274,11 +273,11 @@ pub fn Owner.receive(edit self, helper: HelperId, report: Report, now: Tick, edi
     :idle => @offers[helper] = now
     :busy(ticket) => {
       _ = @offers.swap_remove(helper)
-      if edit @part(ticket) is some(part) { part.take_back(ticket.attempt) }
+      if edit jobs.part_for(edit @jobs, ticket) is some(part) { part.take_back(ticket.attempt) }
     }
     :working(ticket) => {
       _ = @offers.swap_remove(helper)
-      if edit @part(ticket) is some(part) { part.renew(ticket.attempt, now) }
+      if edit jobs.part_for(edit @jobs, ticket) is some(part) { part.renew(ticket.attempt, now) }
     }
     :done(ticket, piece) => @take_answer(:helper(helper), ticket, piece, now, edit outbox)
   }
@@ -321,11 +320,6 @@ pub fn Owner.tick(edit self, now: Tick, edit outbox: Outbox) {
   @release_overdue_merges(now, edit outbox)
   @abandon_outdated_merges(edit outbox)
   @hand_out_all(now, edit outbox)
-}
-
-// Returns none if the ticket's merge is over.
-fn Owner.part(self, ticket: Ticket) -> edit Part? {
-  (try @jobs.first_where(job => job.id == ticket.merge)).parts[ticket.part]
 }
 
 fn Owner.update_pause(edit self, now: Tick, edit outbox: Outbox) {

@@ -720,7 +720,8 @@ test "no stop is sent for a merge that's abandoned" {
 
 // Whether the ticket's part has its answer, or its merge is over.
 pub fn is_past(owner: Owner, ticket: Ticket) -> Bool {
-  owner.part(ticket) is none or owner.part(ticket)?.answer is not none
+  part = jobs.part_for(owner.jobs, ticket) else return true
+  part.answer is not none
 }
 
 test "a backup has won once its answer is kept, even if its merge is then rejected" {
