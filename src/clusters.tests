@@ -1,5 +1,7 @@
 import ./chances { Percent }
-import ./messages { Message }
+import ./helpers { Task }
+import ./jobs
+import ./messages { Message, Ticket }
 import ./runs { Key }
 import ./tables { Table }
 import ./parts
@@ -74,11 +76,26 @@ fn run(scenario: Scenario) -> (Cluster, List<Event>) {
   (cluster, story)
 }
 
+// The task that a machine gave up in one tick, other than by finishing it or crashing.
+fn dropped_task(before: Machine, after: Machine) -> Task? {
+  task = try before.helper.task
+  is_kept = after.helper.task is some(now)
+    and now.owner == task.owner
+    and now.work.ticket == task.work.ticket
+  if is_kept or task.work.ticks_left == 1 or after.trouble?.fault == :crash { none } else { task }
+}
+
+// Whether the ticket's part has its answer, or its merge is over.
+fn is_past(owner: Owner, ticket: Ticket) -> Bool {
+  part = jobs.part_for(owner.jobs, ticket) else return true
+  part.answer is not none
+}
+
 // A helper only gives up a part halfway if it has crashed, or if the part has no more need of it.
 fn expect_only_losers_stopped(before: [Machine], cluster: Cluster) {
   for id, machine in cluster.machines {
-    if machines.dropped_task(before[id], machine) is some(task) {
-      expect owners.is_past(cluster.sites[Int(task.owner)].owner, task.work.ticket)
+    if dropped_task(before[id], machine) is some(task) {
+      expect is_past(cluster.sites[Int(task.owner)].owner, task.work.ticket)
     }
   }
 }

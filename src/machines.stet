@@ -25,12 +25,12 @@ pub data Time { merging: Int = 0, down: Int = 0, idle: Int = 0 }
 
 pub type Machine {
   pub readonly time: Time = Time {},
-  helper: Helper,
+  pub readonly helper: Helper,
+  pub readonly trouble: Trouble? = none,  // It may not have begun yet.
   owner_count: Size,
   risks: Risks,
   rng: random.Rng,
   inbox: List<Delivery> = [],
-  trouble: Trouble? = none,  // It may not have begun yet.
 }
 
 pub fn Machine.new(id: HelperId, owner_count: Size, risks: Risks, rng: random.Rng) -> Machine {

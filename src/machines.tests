@@ -141,15 +141,6 @@ test "a stop and an order that arrive together are taken in turn" {
   expect seen.reports[..2] == [(3, :busy(second)), (3, :idle)]
 }
 
-// The task that a machine gave up in one tick, other than by finishing it or crashing.
-pub fn dropped_task(before: Machine, after: Machine) -> helpers.Task? {
-  task = try before.helper.task
-  is_kept = after.helper.task is some(now)
-    and now.owner == task.owner
-    and now.work.ticket == task.work.ticket
-  if is_kept or task.work.ticks_left == 1 or after.trouble?.fault == :crash { none } else { task }
-}
-
 test "each tick is spent merging, down or idle, and the one that takes an order is idle" {
   var machine = at_work(Trouble { fault: each(Fault.all), from: 4, until: 40 })
   is_crash = machine.trouble?.fault == :crash

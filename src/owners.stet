@@ -51,12 +51,12 @@ pub type Owner {
   pub readonly db: Table = Table(),
   pub readonly paused_since: Tick? = none,
   pub readonly own_work: Work? = none,
+  pub readonly jobs: List<Job> = [],
   pub readonly backup_counts: BackupCounts = BackupCounts {},
   has_helpers: Bool,
   backups: Backups,
   pause_files: PauseFiles,              // Writers are paused while level 0 has this many files.
   offers: Map<HelperId, Tick> = Map(),  // When each idle helper last said so.
-  jobs: List<Job> = [],
   merges_planned: Int = 0,
 }
   // No two merges have the same number.

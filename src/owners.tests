@@ -718,12 +718,6 @@ test "no stop is sent for a merge that's abandoned" {
   expect outbox.events.last() == :abandoned(1) and outbox.messages.is_empty()
 }
 
-// Whether the ticket's part has its answer, or its merge is over.
-pub fn is_past(owner: Owner, ticket: Ticket) -> Bool {
-  part = jobs.part_for(owner.jobs, ticket) else return true
-  part.answer is not none
-}
-
 test "a backup has won once its answer is kept, even if its merge is then rejected" {
   var outbox = Outbox {}
   var (owner, first) = with_parts_out(edit outbox)
