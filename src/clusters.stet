@@ -78,23 +78,22 @@ pub fn Cluster.is_finished(self) -> Bool {
 // Runs every node for one tick, and returns what happened.
 pub fn Cluster.step(edit self) -> List<Event> {
   var happened = List<Event>()
-  var outboxes = List.filled(@sites.size, Outbox {})
-
   for message in take @network.deliver(@now) {
     match take message {
       :to_helper(helper, owner, request) =>
         @machines[Int(helper)].deliver(Delivery { owner, request })
-      :to_owner(owner, helper, report) =>
-        @sites[Int(owner)].owner.receive(helper, report, @now, edit outboxes[Int(owner)])
+      :to_owner(owner, helper, report) => @sites[Int(owner)].owner.receive(helper, report, @now)
     }
   }
 
+  var outboxes = List<Outbox>()
   for id, edit site in @sites {
-    edit outbox = outboxes[id]
     if @now < @write_ticks { site.customers.bring_writes() }
-    site.owner.tick(@now, edit outbox)
-    site.customers.tick(edit site.owner, @now, edit outbox)
+    site.owner.tick(@now)
+    site.customers.tick(edit site.owner, @now)
+    var outbox = site.owner.take_outbox()
     for event in outbox.events.take() { happened.push(:owner(OwnerId(id), event)) }
+    outboxes.push(outbox)
   }
 
   var outgoing = @queue.line_up(outboxes)

@@ -20,8 +20,7 @@ const usual = Scenario {
 
 // Changes a value behind the customers' backs, as a bug in an owner might.
 pub fn corrupt(edit cluster: Cluster, site: Size, key: Key) {
-  var outbox = Outbox {}
-  cluster.sites[site].owner.write(key, -1, cluster.now, edit outbox)
+  cluster.sites[site].owner.write(key, -1, cluster.now)
 }
 
 fn expect_good_shape(db: Table) {

@@ -3,7 +3,7 @@
 import random
 import ./chances { Percent, happens }
 import ./messages { Tick }
-import ./owners { Outbox, Owner }
+import ./owners { Owner }
 import ./runs { Key, Sequence }
 import ./tables { Table }
 
@@ -41,10 +41,10 @@ pub fn Customers.new(workload: Workload, rng: random.Rng) -> Customers {
 
 pub fn Customers.bring_writes(edit self) { @counts.waiting += @workload.writes_per_tick }
 
-pub fn Customers.tick(edit self, edit owner: Owner, now: Tick, edit outbox: Outbox) {
+pub fn Customers.tick(edit self, edit owner: Owner, now: Tick) {
   for _ in 0..min(@counts.waiting, owner.write_capacity()) {
     if owner.paused_since is not none { break }
-    @write_one(edit owner, now, edit outbox)
+    @write_one(edit owner, now)
   }
 
   @counts.ticks_waited += @counts.waiting
@@ -53,12 +53,12 @@ pub fn Customers.tick(edit self, edit owner: Owner, now: Tick, edit outbox: Outb
   @check_key(owner.db, key)
 }
 
-fn Customers.write_one(edit self, edit owner: Owner, now: Tick, edit outbox: Outbox) {
+fn Customers.write_one(edit self, edit owner: Owner, now: Tick) {
   @counts.waiting -= 1
   @counts.writes += 1
   key = @write_rng.below(@workload.keys)
   value: Int? = if happens(edit @write_rng, @workload.deletes) { none } else { @counts.writes }
-  owner.write(key, value, now, edit outbox)
+  owner.write(key, value, now)
   @history.get_or_insert(key, []).push(Write { number: @counts.writes, value })
 }
 

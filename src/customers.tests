@@ -3,10 +3,10 @@ const workload = Workload { writes_per_tick: 8, keys: 50, deletes: 20, snapshots
 // The owner never ticks here, so it never merges.
 fn serve(asked: Workload, ticks: Int) -> (Customers, Owner) {
   var customers = Customers(asked, random.new(1))
-  var owner = owners.without_helpers(), outbox = Outbox {}
+  var owner = owners.without_helpers()
   for now in 0..ticks {
     customers.bring_writes()
-    customers.tick(edit owner, now, edit outbox)
+    customers.tick(edit owner, now)
   }
 
   (customers, owner)
@@ -52,19 +52,17 @@ test "writes are spread over all of the keys, and as many delete as were asked t
 // Just one of the 50 keys is wrong, so about 1 read in 50 should find it.
 test "the read in each tick can find a wrong answer at any key" {
   var (customers, owner) = serve(Workload { ..workload, snapshots: 0 }, 100)
-  var outbox = Outbox {}
-  owner.write(each(0, 25, 49), -1, 100, edit outbox)
-  for now in 100..2100 { customers.tick(edit owner, now, edit outbox) }
+  owner.write(each(0, 25, 49), -1, 100)
+  for now in 100..2100 { customers.tick(edit owner, now) }
   expect 20 < customers.counts.wrong_answers < 60
 }
 
 test "a snapshot is replaced within 600 ticks" {
   var (customers, owner) = serve(Workload { ..workload, snapshots: 100 }, 1)
-  var outbox = Outbox {}
   customers.bring_writes()
-  for now in 1..=500 { customers.tick(edit owner, now, edit outbox) }
+  for now in 1..=500 { customers.tick(edit owner, now) }
   expect owner.db.snapshots.has(8)
 
-  for now in 501..=600 { customers.tick(edit owner, now, edit outbox) }
+  for now in 501..=600 { customers.tick(edit owner, now) }
   expect owner.db.snapshots == List.filled(100, 16)
 }

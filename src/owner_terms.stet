@@ -70,14 +70,9 @@ spec fn Owner.has_placed(self, worker: Worker, ticket: Ticket, order: Order) -> 
 
 // Each new message but a stop is a sound order with a ticket that hadn't been used, and so is any
 // new work of the owner's own.
-spec fn gave_out_only_new_orders(
-  before: Owner,
-  after: Owner,
-  sent_before: [Message],
-  sent: [Message],
-) -> Bool {
-  (every message in sent {
-    sent_before.has(message)
+spec fn gave_out_only_new_orders(before: Owner, after: Owner) -> Bool {
+  (every message in after.outbox.messages {
+    before.outbox.messages.has(message)
       or message is :to_helper(_, _, :stop(_))
       or (message is :to_helper(helper, owner, :order(ticket, order))
         and owner == after.id
@@ -136,11 +131,9 @@ spec fn Owner.own_work_after(self, answered: Ticket) -> Work? {
   if is_same_part and @is_waiting_for(answered) { none } else { work }
 }
 
-// Each attempt that's newly reported as lost has ended.
-spec fn Owner.has_ended_lost(self, told_before: [OwnerEvent], told: [OwnerEvent]) -> Bool {
-  every event in told {
-    if event is :helper_lost(ticket, _) { told_before.has(event) or @has_ended(ticket) }
-  }
+// It may have reported something, but nothing else has changed.
+spec fn Owner.is_same_but_for_events(self, before: Owner) -> Bool {
+  identical(self, Owner { ..before, outbox: Outbox { ..before.outbox, events: @outbox.events } })
 }
 
 // If this is the last answer that a merge was waiting for, the table judges the whole merge. Any
@@ -196,19 +189,12 @@ spec fn keeps_orders(before: Owner, after: Owner) -> Bool {
   }
 }
 
-proof fn orders_add_up(
-  a: Owner,
-  b: Owner,
-  c: Owner,
-  sent_a: [Message],
-  sent_b: [Message],
-  sent_c: [Message],
-) {
-  require gave_out_only_new_orders(a, b, sent_a, sent_b)
-  require gave_out_only_new_orders(b, c, sent_b, sent_c) and keeps_orders(b, c)
+proof fn orders_add_up(a: Owner, b: Owner, c: Owner) {
+  require gave_out_only_new_orders(a, b)
+  require gave_out_only_new_orders(b, c) and keeps_orders(b, c)
   require every ticket: Ticket {
     if a.has_given_out(ticket) { b.has_given_out(ticket) }
   }
 
-  claim gave_out_only_new_orders(a, c, sent_a, sent_c)
+  claim gave_out_only_new_orders(a, c)
 }

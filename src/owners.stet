@@ -58,6 +58,7 @@ pub type Owner {
   pause_files: PauseFiles,              // Writers are paused while level 0 has this many files.
   offers: Map<HelperId, Tick> = Map(),  // When each idle helper last said so.
   merges_planned: Int = 0,
+  outbox: Outbox = Outbox {},  // What it has sent and reported since this was last taken.
 }
   // No two merges have the same number.
   claim every job in @jobs { job.id <= @merges_planned }
@@ -82,6 +83,11 @@ pub type Owner {
     if job.standing is :outdated {
       any input in job.inputs { @db.has_retired(input) }
     }
+  }
+
+  // A helper that's reported as lost really has been given up.
+  claim every event in @outbox.events {
+    if event is :helper_lost(ticket, _) { @has_ended(ticket) }
   }
 
   // Writers are paused just while level 0 is at the limit, and it never goes over.
@@ -142,6 +148,21 @@ pub type Owner {
     }
   }
 
+  // The other methods send nothing and leave its own work alone. So a write may plan merges but
+  // can't give out their parts, and the exceptions say for themselves what they send.
+  claim every method except [
+    receive,
+    tick,
+    take_answer,
+    hand_out_all,
+    hand_out_parts,
+    hand_out,
+    abandon_outdated_merges,
+    take_outbox,
+  ] {
+    @outbox.messages == old @outbox.messages and @own_work == old @own_work
+  }
+
   // Only a customer's own request changes what any reader is told.
   claim every method except [write, open_snapshot, close_snapshot] {
     tables.same_answers(old @db, @db)
@@ -180,13 +201,20 @@ pub fn Owner.is_settled(self) -> Bool { @jobs.is_empty() and @own_work is none }
 
 pub fn Owner.backlog(self) -> Int { plans.backlog(@db.files, @pause_files) }
 
+// Returns the messages and events since the last call.
+pub fn Owner.take_outbox(edit self) -> Outbox {
+  claim result == old @outbox and identical(self, Owner { ..old self, outbox: Outbox {} })
+
+  replace(edit @outbox, Outbox {})
+}
+
 // How many writes it has time for in one tick.
 pub fn Owner.write_capacity(self) -> Int {
   if @own_work is none { writes_per_tick } else { writes_per_tick_while_merging }
 }
 
 // Sets a key's value, or deletes the key if the value is none.
-pub fn Owner.write(edit self, key: Key, value: Int?, now: Tick, edit outbox: Outbox) {
+pub fn Owner.write(edit self, key: Key, value: Int?, now: Tick) {
   require @paused_since is none
 
   // A current reader finds the new value, and nothing else changes for anyone.
@@ -204,15 +232,14 @@ pub fn Owner.write(edit self, key: Key, value: Int?, now: Tick, edit outbox: Out
     }
   }
 
-  // It may flush and plan merges, but only `tick` gives out their parts.
+  // It may add one file to level 0.
   claim tables.is_at_most_flushed(old @db.files, @db.files)
-  claim outbox.messages == old outbox.messages and @own_work == old @own_work
 
   @db.write(key, value)
   if @db.memory.size < memory_entries { return }
   @db.flush()
-  @update_pause(now, edit outbox)
-  @plan_merges(now, edit outbox)
+  @update_pause(now)
+  @plan_merges(now)
 }
 
 // The snapshot starts out with a current reader's answers.
@@ -234,13 +261,13 @@ pub fn Owner.close_snapshot(edit self, snapshot: Sequence) {
   @db.close_snapshot(snapshot)
 }
 
-pub fn Owner.receive(edit self, helper: HelperId, report: Report, now: Tick, edit outbox: Outbox) {
+pub fn Owner.receive(edit self, helper: HelperId, report: Report, now: Tick) {
   // Only `tick` gives out parts. An answer that's kept stops the others who have its part.
   claim if report is :done(ticket, _) {
-    (old self).stops_just_losers(ticket, old outbox.messages, outbox.messages)
+    (old self).stops_just_losers(ticket, old @outbox.messages, @outbox.messages)
       and @own_work == (old self).own_work_after(ticket)
   } else {
-    outbox.messages == old outbox.messages and @own_work == old @own_work
+    @outbox.messages == old @outbox.messages and @own_work == old @own_work
   }
 
   // Its own work is still wanted, unless a helper has refused a ticket that was never sent out.
@@ -261,10 +288,12 @@ pub fn Owner.receive(edit self, helper: HelperId, report: Report, now: Tick, edi
   }
 
   claim if report is :done(ticket, _) and not (old self).is_waiting_for(ticket) {
-    identical(self, old self)
+    @is_same_but_for_events(old self)
   }
 
-  claim if report is :done(ticket, _) and (old self).has_ended(ticket) { identical(self, old self) }
+  claim if report is :done(ticket, _) and (old self).has_ended(ticket) {
+    @is_same_but_for_events(old self)
+  }
 
   // So a loser's never is, and stopping it costs the owner nothing.
   claim if report is :done(ticket, _) { @has_ended_losers(old self, ticket) }
@@ -279,11 +308,11 @@ pub fn Owner.receive(edit self, helper: HelperId, report: Report, now: Tick, edi
       _ = @offers.swap_remove(helper)
       if edit jobs.part_for(edit @jobs, ticket) is some(part) { part.renew(ticket.attempt, now) }
     }
-    :done(ticket, piece) => @take_answer(:helper(helper), ticket, piece, now, edit outbox)
+    :done(ticket, piece) => @take_answer(:helper(helper), ticket, piece, now)
   }
 }
 
-pub fn Owner.tick(edit self, now: Tick, edit outbox: Outbox) {
+pub fn Owner.tick(edit self, now: Tick) {
   // The owner's own result is treated like any helper's, and time alone changes no file.
   claim if old @own_work is some(work) and work.ticks_left <= 1 {
     any piece: Piece {
@@ -296,52 +325,47 @@ pub fn Owner.tick(edit self, now: Tick, edit outbox: Outbox) {
   }
 
   // Each order is for the part that its ticket names, and no ticket is given out again.
-  claim gave_out_only_new_orders(old self, self, old outbox.messages, outbox.messages)
+  claim gave_out_only_new_orders(old self, self)
 
   // The only stops are for the helpers that its own result has beaten.
   claim if old @own_work is some(work) and work.ticks_left <= 1 {
-    (old self).stops_just_losers(work.ticket, stops(old outbox.messages), stops(outbox.messages))
+    (old self).stops_just_losers(work.ticket, stops(old @outbox.messages), stops(@outbox.messages))
       and @has_ended_losers(old self, work.ticket)
   } else {
-    stops(outbox.messages) == stops(old outbox.messages)
+    stops(@outbox.messages) == stops(old @outbox.messages)
   }
-
-  // A helper that's reported as lost really has been given up.
-  claim @has_ended_lost(old outbox.events, outbox.events)
 
   if edit @own_work is some(work) and work.advance() is some(piece) {
     ticket = work.ticket
     @own_work = none
-    @take_answer(:owner, ticket, piece, now, edit outbox)
+    @take_answer(:owner, ticket, piece, now)
   }
 
   @offers.retain((_, heard) => now - heard <= offer_ticks)
-  @replace_silent_helpers(now, edit outbox)
-  @release_overdue_merges(now, edit outbox)
-  @abandon_outdated_merges(edit outbox)
-  @hand_out_all(now, edit outbox)
+  @replace_silent_helpers(now)
+  @release_overdue_merges(now)
+  @abandon_outdated_merges()
+  @hand_out_all(now)
 }
 
-fn Owner.update_pause(edit self, now: Tick, edit outbox: Outbox) {
+fn Owner.update_pause(edit self, now: Tick) {
   is_crowded = @db.files.count(file => file.level == 0) >= @pause_files
   if @paused_since is some(since) {
     if is_crowded { return }
     @paused_since = none
-    outbox.events.push(:resumed(now - since))
+    @outbox.events.push(:resumed(now - since))
   } else if is_crowded {
     @paused_since = now
-    outbox.events.push(:paused(@pause_files))
+    @outbox.events.push(:paused(@pause_files))
   }
 }
 
-fn Owner.plan_merges(edit self, now: Tick, edit outbox: Outbox) {
-  claim outbox.messages == old outbox.messages and @own_work == old @own_work
-  claim @has_ended_lost(old outbox.events, outbox.events)
+fn Owner.plan_merges(edit self, now: Tick) {
   claim if @is_paused_just_if_crowded() { @is_merging_if_paused() }
 
   while plans.choose(@db.files, @reserved_files(), @pause_files) is some(plan) {
     @merges_planned += 1
-    outbox.events.push(:planned(Planned {
+    @outbox.events.push(:planned(Planned {
       merge: @merges_planned,
       input_ids: plan.inputs.map(file => file.id),
       output_level: plan.output_level,
@@ -363,73 +387,62 @@ fn Owner.reserved_files(self) -> Set<Int> {
   reserved
 }
 
-fn Owner.replace_silent_helpers(edit self, now: Tick, edit outbox: Outbox) {
-  claim outbox.messages == old outbox.messages and @own_work == old @own_work
-  claim @has_ended_lost(old outbox.events, outbox.events)
-
+fn Owner.replace_silent_helpers(edit self, now: Tick) {
   for at in 0..@jobs.size {
-    for number in 0..@jobs[at].parts.size { @take_from_silent(at, number, now, edit outbox) }
+    for number in 0..@jobs[at].parts.size { @take_from_silent(at, number, now) }
   }
 }
 
-fn Owner.take_from_silent(edit self, at: Size, number: Size, now: Tick, edit outbox: Outbox) {
-  claim outbox.messages == old outbox.messages and @own_work == old @own_work
-  claim @has_ended_lost(old outbox.events, outbox.events)
-
+fn Owner.take_from_silent(edit self, at: Size, number: Size, now: Tick) {
   edit job = @jobs[at]
   for lease in job.parts[number].give_up_on_silent(now - lease_ticks) {
     :helper(helper) = lease.worker else continue
     ticket = Ticket { merge: job.id, part: number, attempt: lease.attempt }
-    outbox.events.push(:helper_lost(ticket, helper))
+    @outbox.events.push(:helper_lost(ticket, helper))
   }
 }
 
-fn Owner.release_overdue_merges(edit self, now: Tick, edit outbox: Outbox) {
-  claim outbox.messages == old outbox.messages and @own_work == old @own_work
-  claim @has_ended_lost(old outbox.events, outbox.events)
-
+fn Owner.release_overdue_merges(edit self, now: Tick) {
   var released_any = false
   for edit job in @jobs {
     if job.standing is :reserving and job.has_stuck_helper(now) {
       job.standing = :overdue
-      outbox.events.push(:overdue(job.id))
+      @outbox.events.push(:overdue(job.id))
       released_any = true
     }
   }
 
-  if released_any { @plan_merges(now, edit outbox) }
+  if released_any { @plan_merges(now) }
 }
 
-fn Owner.abandon_outdated_merges(edit self, edit outbox: Outbox) {
-  claim outbox.messages == old outbox.messages and (@own_work is none or @own_work == old @own_work)
-  claim @has_ended_lost(old outbox.events, outbox.events)
+fn Owner.abandon_outdated_merges(edit self) {
+  claim @outbox.messages == old @outbox.messages
+    and (@own_work is none or @own_work == old @own_work)
 
   while @jobs.find_where(job => job.should_be_abandoned()) is some(at) {
     id = @jobs.remove(at).id
     if @own_work?.ticket.merge == id { @own_work = none }
-    outbox.events.push(:abandoned(id))
+    @outbox.events.push(:abandoned(id))
   }
 }
 
 type Round = first_workers | backups(grace_ticks: u32)
 
 // The parts that nobody has are handed out before any is backed up.
-fn Owner.hand_out_all(edit self, now: Tick, edit outbox: Outbox) {
-  claim @has_ended_lost(old outbox.events, outbox.events)
-  claim gave_out_only_new_orders(old self, self, old outbox.messages, outbox.messages)
-  claim stops(outbox.messages) == stops(old outbox.messages)
+fn Owner.hand_out_all(edit self, now: Tick) {
+  claim gave_out_only_new_orders(old self, self)
+  claim stops(@outbox.messages) == stops(old @outbox.messages)
 
-  @hand_out_parts(:first_workers, now, edit outbox)
+  @hand_out_parts(:first_workers, now)
   :after(grace) = @backups else return
-  @hand_out_parts(:backups(grace), now, edit outbox)
+  @hand_out_parts(:backups(grace), now)
 }
 
 // The oldest merge goes first.
-fn Owner.hand_out_parts(edit self, round: Round, now: Tick, edit outbox: Outbox) {
+fn Owner.hand_out_parts(edit self, round: Round, now: Tick) {
   proved require round is :first_workers or @backups is not :off
-  claim @has_ended_lost(old outbox.events, outbox.events)
-  claim gave_out_only_new_orders(old self, self, old outbox.messages, outbox.messages)
-  claim stops(outbox.messages) == stops(old outbox.messages)
+  claim gave_out_only_new_orders(old self, self)
+  claim stops(@outbox.messages) == stops(old @outbox.messages)
   claim keeps_orders(old self, self)
 
   for at in 0..@jobs.size {
@@ -441,40 +454,33 @@ fn Owner.hand_out_parts(edit self, round: Round, now: Tick, edit outbox: Outbox)
 
       worker = choice else continue
       spec before = self
-      spec sent_before = outbox.messages
-      @hand_out(at, number, worker, now, edit outbox)
-      proof orders_add_up(old self, before, self, old outbox.messages, sent_before, outbox.messages)
+      @hand_out(at, number, worker, now)
+      proof orders_add_up(old self, before, self)
     }
   }
 }
 
-fn Owner.hand_out(
-  edit self,
-  at: Size,
-  number: Size,
-  worker: Worker,
-  now: Tick,
-  edit outbox: Outbox,
-) {
+fn Owner.hand_out(edit self, at: Size, number: Size, worker: Worker, now: Tick) {
   proved require at < @jobs.size and number < @jobs[at].parts.size
   proved require @jobs[at].parts[number].has_room() and not @jobs[at].parts[number].is_with(worker)
   proved require @backups is not :off or @jobs[at].parts[number].is_waiting()
-  claim @has_ended_lost(old outbox.events, outbox.events)
-  claim gave_out_only_new_orders(old self, self, old outbox.messages, outbox.messages)
-  claim stops(outbox.messages) == stops(old outbox.messages)
+  claim gave_out_only_new_orders(old self, self)
+  claim stops(@outbox.messages) == stops(old @outbox.messages)
   claim keeps_orders(old self, self)
 
   edit job = @jobs[at]
   is_backup = not job.parts[number].is_waiting()
   ticket = Ticket { merge: job.id, part: number, attempt: job.parts[number].assign(worker, now) }
   order = order_for(@db, job.inputs, job.parts[number].range)
-  outbox.events.push(if is_backup { :backed_up(ticket, worker) } else { :assigned(ticket, worker) })
+  @outbox.events.push(
+    if is_backup { :backed_up(ticket, worker) } else { :assigned(ticket, worker) }
+  )
   if is_backup { @backup_counts.given += 1 }
   match worker {
     :owner => @own_work = Work(ticket, order)
     :helper(helper) => {
       _ = @offers.swap_remove(helper)
-      outbox.messages.push(:to_helper(helper, @id, :order(ticket, order)))
+      @outbox.messages.push(:to_helper(helper, @id, :order(ticket, order)))
     }
   }
 }
@@ -551,27 +557,19 @@ fn order_for(db: Table, inputs: [File], range: KeyRange) -> Order {
   }
 }
 
-fn Owner.take_answer(
-  edit self,
-  worker: Worker,
-  ticket: Ticket,
-  piece: Piece,
-  now: Tick,
-  edit outbox: Outbox,
-) {
-  claim (old self).stops_just_losers(ticket, old outbox.messages, outbox.messages)
+fn Owner.take_answer(edit self, worker: Worker, ticket: Ticket, piece: Piece, now: Tick) {
+  claim (old self).stops_just_losers(ticket, old @outbox.messages, @outbox.messages)
   claim @own_work == (old self).own_work_after(ticket) and @has_ended_losers(old self, ticket)
-  claim @has_ended_lost(old outbox.events, outbox.events)
   claim if (old self).is_waiting_for(ticket) {
     @has_kept(ticket, piece)
   } else {
-    identical(self, old self)
+    @is_same_but_for_events(old self)
   }
 
   claim (old self).leads_to(ticket, piece, @db)
 
   at = @jobs.find_where(job => job.id == ticket.merge) else {
-    outbox.events.push(:answer_rejected(ticket, worker, :merge_is_over))
+    @outbox.events.push(:answer_rejected(ticket, worker, :merge_is_over))
     return
   }
 
@@ -580,14 +578,14 @@ fn Owner.take_answer(
   if not part.accept(ticket.attempt, piece) {
     is_repeat = part.answer?.lease.attempt == ticket.attempt
     why: Unwanted = if is_repeat { :repeated } else { :replaced }
-    outbox.events.push(:answer_rejected(ticket, worker, why))
+    @outbox.events.push(:answer_rejected(ticket, worker, why))
     return
   }
 
   if part.answer?.lease.is_backup == true { @backup_counts.won += 1 }
   if @own_work is some(work) and work.ticket.is_for_same_part(ticket) { @own_work = none }
-  send_stops(@id, ticket, rivals, edit outbox.messages)
-  if @jobs[at].is_finished() { @finish(@jobs.remove(at), now, edit outbox) }
+  send_stops(@id, ticket, rivals, edit @outbox.messages)
+  if @jobs[at].is_finished() { @finish(@jobs.remove(at), now) }
 }
 
 fn send_stops(owner: OwnerId, winner: Ticket, losers: [Lease], edit sent: List<Message>) {
@@ -608,12 +606,10 @@ fn send_stops(owner: OwnerId, winner: Ticket, losers: [Lease], edit sent: List<M
   }
 }
 
-fn Owner.finish(edit self, job: Job, now: Tick, edit outbox: Outbox) {
+fn Owner.finish(edit self, job: Job, now: Tick) {
   proved require job.output_level > 0
   claim if (old self).is_paused_just_if_crowded() { @is_merging_if_paused() }
   claim is_judged(old @db, @db, job.inputs, job.pieces(), job.output_level)
-  claim outbox.messages == old outbox.messages and @own_work == old @own_work
-  claim @has_ended_lost(old outbox.events, outbox.events)
 
   event: OwnerEvent = {
     @db.install(job.inputs, job.pieces(), job.output_level)
@@ -622,11 +618,11 @@ fn Owner.finish(edit self, job: Job, now: Tick, edit outbox: Outbox) {
     OwnerEvent.merge_rejected(job.id, misfit)
   }
 
-  outbox.events.push(event)
+  @outbox.events.push(event)
   for edit other in @jobs {
     if not @db.has_all(other.inputs) { other.standing = :outdated }
   }
 
-  @update_pause(now, edit outbox)
-  @plan_merges(now, edit outbox)
+  @update_pause(now)
+  @plan_merges(now)
 }
