@@ -182,7 +182,7 @@ spec fn Owner.wants_own_work(self) -> Bool {
   }
 }
 
-// The rest is a step in the proof of `hand_out_parts`: giving out a part spoils no earlier order.
+// The rest is a step in the proof of `run_round`: giving out a part spoils no earlier order.
 spec fn keeps_orders(before: Owner, after: Owner) -> Bool {
   before.id == after.id and every worker: Worker, ticket: Ticket, order: Order {
     if before.has_placed(worker, ticket, order) { after.has_placed(worker, ticket, order) }

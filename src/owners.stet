@@ -154,9 +154,8 @@ pub type Owner {
     receive,
     tick,
     take_answer,
-    hand_out_all,
-    hand_out_parts,
-    hand_out,
+    run_round,
+    start_attempt,
     abandon_outdated_merges,
     take_outbox,
   ] {
@@ -291,11 +290,7 @@ pub fn Owner.receive(edit self, helper: HelperId, report: Report, now: Tick) {
     @is_same_but_for_events(old self)
   }
 
-  claim if report is :done(ticket, _) and (old self).has_ended(ticket) {
-    @is_same_but_for_events(old self)
-  }
-
-  // So a loser's never is, and stopping it costs the owner nothing.
+  // An answer that's kept ends its rivals' attempts, so a loser's answer is never used.
   claim if report is :done(ticket, _) { @has_ended_losers(old self, ticket) }
 
   match report {
@@ -345,7 +340,8 @@ pub fn Owner.tick(edit self, now: Tick) {
   @replace_silent_helpers(now)
   @release_overdue_merges(now)
   @abandon_outdated_merges()
-  @hand_out_all(now)
+  @run_round(:first_workers, now)
+  if @backups is :after(grace_ticks) { @run_round(:backups(grace_ticks), now) }
 }
 
 fn Owner.update_pause(edit self, now: Tick) {
@@ -426,20 +422,13 @@ fn Owner.abandon_outdated_merges(edit self) {
   }
 }
 
+// Each tick has a round for the parts that nobody has. If backups are on, a round for the late
+// parts follows, so that a backup never takes a helper from a part that has no worker at all.
 type Round = first_workers | backups(grace_ticks: u32)
 
-// The parts that nobody has are handed out before any is backed up.
-fn Owner.hand_out_all(edit self, now: Tick) {
-  claim gave_out_only_new_orders(old self, self)
-  claim stops(@outbox.messages) == stops(old @outbox.messages)
-
-  @hand_out_parts(:first_workers, now)
-  :after(grace) = @backups else return
-  @hand_out_parts(:backups(grace), now)
-}
-
-// The oldest merge goes first.
-fn Owner.hand_out_parts(edit self, round: Round, now: Tick) {
+// Goes through every part, oldest merge first, and starts an attempt at each one for which this
+// round can find a worker.
+fn Owner.run_round(edit self, round: Round, now: Tick) {
   proved require round is :first_workers or @backups is not :off
   claim gave_out_only_new_orders(old self, self)
   claim stops(@outbox.messages) == stops(old @outbox.messages)
@@ -448,19 +437,20 @@ fn Owner.hand_out_parts(edit self, round: Round, now: Tick) {
   for at in 0..@jobs.size {
     for number in 0..@jobs[at].parts.size {
       choice = match round {
-        :first_workers => @choose_worker(@jobs[at], @jobs[at].parts[number], now)
+        :first_workers => @choose_first_worker(@jobs[at], @jobs[at].parts[number], now)
         :backups(grace) => @choose_backup(@jobs[at], @jobs[at].parts[number], grace, now)
       }
 
       worker = choice else continue
       spec before = self
-      @hand_out(at, number, worker, now)
+      @start_attempt(at, number, worker, now)
       proof orders_add_up(old self, before, self)
     }
   }
 }
 
-fn Owner.hand_out(edit self, at: Size, number: Size, worker: Worker, now: Tick) {
+// Gives one part to one worker, under a new ticket.
+fn Owner.start_attempt(edit self, at: Size, number: Size, worker: Worker, now: Tick) {
   proved require at < @jobs.size and number < @jobs[at].parts.size
   proved require @jobs[at].parts[number].has_room() and not @jobs[at].parts[number].is_with(worker)
   proved require @backups is not :off or @jobs[at].parts[number].is_waiting()
@@ -472,10 +462,13 @@ fn Owner.hand_out(edit self, at: Size, number: Size, worker: Worker, now: Tick) 
   is_backup = not job.parts[number].is_waiting()
   ticket = Ticket { merge: job.id, part: number, attempt: job.parts[number].assign(worker, now) }
   order = order_for(@db, job.inputs, job.parts[number].range)
-  @outbox.events.push(
-    if is_backup { :backed_up(ticket, worker) } else { :assigned(ticket, worker) }
-  )
-  if is_backup { @backup_counts.given += 1 }
+  if is_backup {
+    @backup_counts.given += 1
+    @outbox.events.push(:backed_up(ticket, worker))
+  } else {
+    @outbox.events.push(:assigned(ticket, worker))
+  }
+
   match worker {
     :owner => @own_work = Work(ticket, order)
     :helper(helper) => {
@@ -487,7 +480,7 @@ fn Owner.hand_out(edit self, at: Size, number: Size, worker: Worker, now: Tick) 
 
 // Merging takes time from customers, so the owner is the last resort. But once they're paused it
 // has nothing better to do.
-fn Owner.choose_worker(self, job: Job, part: Part, now: Tick) -> Worker? {
+fn Owner.choose_first_worker(self, job: Job, part: Part, now: Tick) -> Worker? {
   claim if result is not none { part.is_waiting() }
 
   if not part.is_waiting() { return none }
