@@ -105,15 +105,28 @@ test "a higher limit doesn't put off merging, and all of level 0 goes down toget
 // An order that the owner has sent, and a helper that holds it until the test lets it answer.
 data Sent { helper: HelperId, ticket: Ticket, order: Order }
 
-fn Owner.offer(edit self, helper: Int, now: Tick) -> Sent? {
-  @receive(HelperId(helper), :idle, now)
+// Runs a tick in which these helpers offer themselves, and takes out the orders that the owner
+// sends. Any stops stay in the outbox.
+fn Owner.offer(edit self, idle: [Int], now: Tick) -> List<Sent> {
+  for helper in idle { @receive(HelperId(helper), :idle, now) }
   @tick(now)
-  :to_helper(to, _, :order(ticket, order)) = try @outbox.messages.pop() else return none
-  Sent { helper: to, ticket, order }
+
+  var orders = List<Sent>()
+  for message in @outbox.messages.take() {
+    if message is :to_helper(helper, _, :order(ticket, order)) {
+      orders.push(Sent { helper, ticket, order })
+    } else {
+      @outbox.messages.push(message)
+    }
+  }
+
+  orders
 }
 
+// An offer that has to get just one order.
 fn Owner.must_use(edit self, helper: Int, now: Tick) -> Sent {
-  @offer(helper, now) else panic("the owner has a part for the helper")
+  [sent] = @offer([helper], now) else panic("the owner has one part for the helper")
+  sent
 }
 
 fn Owner.answer(edit self, sent: Sent, now: Tick) {
@@ -131,7 +144,7 @@ test "a divided merge is installed only when its last part is back, and newer fi
   var owner = with_merge_due()
   first = owner.must_use(1, 0)
   second = owner.must_use(2, 0)
-  expect owner.offer(3, 0) is none and owner.write_capacity() == 8
+  expect owner.offer([3], 0).is_empty() and owner.write_capacity() == 8
 
   owner.fill(1, 5)
   owner.answer(second, 10)
@@ -158,7 +171,7 @@ test "a silent helper is replaced, and its late answer is rejected" {
   silent = owner.must_use(1, 0)
   steady = owner.must_use(2, 0)
   owner.receive(steady.helper, :working(steady.ticket), 15)
-  expect owner.offer(3, 20) is none
+  expect owner.offer([3], 20).is_empty()
 
   stand_in = owner.must_use(3, 21)
   expect stand_in.ticket == Ticket { ..silent.ticket, attempt: 2 }
@@ -215,11 +228,8 @@ test "an offer lasts ten ticks, and the newest is taken first" {
   var owner = with_merge_due()
   for (helper, now) in [(1, 0), (2, 10)] { owner.receive(HelperId(helper), :idle, now) }
 
-  owner.tick(10)
-  expect owner.outbox.messages
-      is [:to_helper(first, _, :order(_, _)), :to_helper(second, _, :order(_, _))]
-    and Int(first) == 2
-    and Int(second) == 1
+  expect owner.offer([], 10).map(sent => Int(sent.helper)) == [2, 1]
+  expect owner.outbox.messages.is_empty()
 }
 
 test "a helper that's busy or working has withdrawn its offer" {
@@ -291,7 +301,7 @@ test "the owner keeps a merge that has been overdue three times" {
   }
 
   owner.fill(4, 406)
-  expect owner.must_use(10, 406).ticket.merge == 5
+  expect owner.offer([10], 406).map(sent => sent.ticket.merge) == [5, 5]
 }
 
 // Merge 1 has one part done and one with a helper that hangs, so merge 2 has the same inputs.
@@ -300,7 +310,7 @@ fn race() -> (Owner, Sent) {
   hung = owner.must_use(1, 0)
   owner.answer(owner.must_use(2, 0), 21)
   owner.receive(hung.helper, :working(hung.ticket), 120)
-  expect owner.offer(3, 120) is none
+  expect owner.offer([3], 120).is_empty()
   (owner, hung)
 }
 
@@ -326,7 +336,7 @@ test "an overdue merge is installed if it still comes first, and its rival is ab
 
   owner.answer(hung, 122)
   expect owner.outbox.events.last() is :installed(events.Installed { merge: 1, .. })
-  expect owner.offer(4, 122) is none
+  expect owner.offer([4], 122).is_empty()
   expect owner.outbox.events.last() == :abandoned(2) and owner.is_settled()
 }
 
@@ -381,49 +391,39 @@ type Habit = answers | ignores | refuses | hangs
 
 // Runs the owner for a tick, among helpers that reply at once. Each offers itself unless it's hung.
 fn Owner.tick_among(edit self, habits: [Habit], edit hung: Map<HelperId, Ticket>, now: Tick) {
-  for id in 0..habits.size {
-    report: Report = if hung.get(HelperId(id)) is some(ticket) { :working(ticket) } else { :idle }
-    @receive(HelperId(id), report, now)
-  }
-
-  @tick(now)
-  for message in @outbox.messages.take() {
-    :to_helper(helper, _, :order(ticket, order)) = message else {
-      expect @backups is not :off  // It's a stop, which none of these helpers heeds.
-      continue
-    }
-
+  for helper, ticket in hung { @receive(helper, :working(ticket), now) }
+  idle = List.filled_by(habits.size, id => id).filter(id => not hung.has(HelperId(id)))
+  for sent in @offer(idle, now) {
+    Sent { helper, ticket, .. } = sent
     match habits[Int(helper)] {
-      :answers => @answer(Sent { helper, ticket, order }, now)
+      :answers => @answer(sent, now)
       :ignores => {}
       :refuses => @receive(helper, :busy(ticket), now)
       :hangs => hung[helper] = ticket
     }
   }
+
+  // None of these helpers heeds a stop, and without backups none is sent.
+  expect @take_outbox().messages.is_empty() or @backups is not :off
 }
 
 // A simulated fault ends within 400 ticks, but these helpers never change their ways.
-test "writers are resumed and the backlog clears, whatever three helpers keep doing" {
-  habits = [each(Habit.all), each(Habit.all), each(Habit.all)]
-  var owner = with_merge_due(each(Backups.off, :after(0)))
+fn expect_pause_to_end(habits: [Habit], pause_files: PauseFiles) {
+  var owner = with_helpers(each(Backups.off, :after(0)), pause_files)
   var hung = Map<HelperId, Ticket>()
-  owner.fill(4, 0)
+  owner.fill(pause_files, 0)
   expect owner.paused_since == 0
 
   for now in 0..1000 { owner.tick_among(habits, edit hung, now) }
   expect owner.paused_since is none and owner.backlog() == 0
 }
 
-test "writers are resumed at any limit, whatever the helpers keep doing" {
-  habits = List.filled(3, each(Habit.all))
-  limit = each(1, 3, 4, 20)
-  var owner = with_helpers(each(Backups.off, :after(0)), pause_files: limit)
-  var hung = Map<HelperId, Ticket>()
-  owner.fill(limit, 0)
-  expect owner.paused_since == 0
+test "writers are resumed and the backlog clears, whatever three helpers keep doing" {
+  expect_pause_to_end([each(Habit.all), each(Habit.all), each(Habit.all)], pause_files: 8)
+}
 
-  for now in 0..1000 { owner.tick_among(habits, edit hung, now) }
-  expect owner.paused_since is none and owner.backlog() == 0
+test "writers are resumed at any limit, whatever the helpers keep doing" {
+  expect_pause_to_end(List.filled(3, each(Habit.all)), pause_files: each(1, 3, 4, 20))
 }
 
 // The helper is sound, and offers itself again after each part. It's the network that's at fault.
@@ -434,7 +434,7 @@ test "writers are resumed even if every answer is lost and old heartbeats keep a
 
   for now in 0..2000 {
     for report in heartbeats { owner.receive(HelperId(1), report, now) }
-    if owner.offer(1, now) is some(sent) { heartbeats.push(:working(sent.ticket)) }
+    for sent in owner.offer([1], now) { heartbeats.push(:working(sent.ticket)) }
   }
 
   expect owner.paused_since is none and owner.backlog() == 0
@@ -475,7 +475,7 @@ test "every write is taken and the backlog clears, whatever becomes of each orde
     }
 
     pending.retain(order => owner.hear_of(order, now))
-    if owner.offer(orders_sent, now) is some(sent) {
+    for sent in owner.offer([orders_sent], now) {
       Fate { ticks, ending } = fates[orders_sent % fates.size]
       pending.push(Pending { sent, ends_at: now + ticks, ending })
       orders_sent += 1
@@ -490,24 +490,18 @@ test "every write is taken and the backlog clears, whatever becomes of each orde
   expect owner.paused_since is none
 }
 
-// Every helper that has a part is heard from, so that none is replaced.
-fn Owner.hear_from_all(edit self, now: Tick) {
+// Like `offer`, but every helper that has a part is heard from first, so that none is replaced. No
+// stop may have been sent.
+fn Owner.offer_with_heartbeats(edit self, idle: [Int], now: Tick) -> List<Sent> {
   for edit job in @jobs {
     for edit part in job.parts {
       for attempt in 1..=part.attempts { part.renew(attempt, now) }
     }
   }
-}
 
-// Runs a tick in which these helpers are idle and the rest still working, and returns its orders.
-fn Owner.orders_at(edit self, now: Tick, idle: [Int]) -> List<Sent> {
-  @hear_from_all(now)
-  for helper in idle { @receive(HelperId(helper), :idle, now) }
-  @tick(now)
-  @outbox.messages.take().map(message => {
-    :to_helper(helper, _, :order(ticket, order)) = message else panic("it sent a stop")
-    Sent { helper, ticket, order }
-  })
+  orders = @offer(idle, now)
+  expect @outbox.messages.is_empty()
+  orders
 }
 
 // The merge, the part and the helper of each order.
@@ -518,49 +512,50 @@ fn placings(orders: [Sent]) -> List<(Int, Int, Int)> {
 // Helpers 1 and 2 were given the parts at tick 0, and both are late from tick 22.
 fn with_parts_out() -> (Owner, List<Sent>) {
   var owner = with_merge_due(backups: :after(0))
-  orders = owner.orders_at(0, [1, 2])
+  orders = owner.offer_with_heartbeats([1, 2], 0)
   (owner, orders)
 }
 
 test "late parts are backed up in order, until each has three workers" {
   var (owner, _) = with_parts_out()
-  expect owner.orders_at(21, [3]).is_empty()
+  expect owner.offer_with_heartbeats([3], 21).is_empty()
 
   // The newest offer is taken first.
-  backups = owner.orders_at(22, [4])
+  backups = owner.offer_with_heartbeats([4], 22)
   expect placings(backups) == [(1, 0, 4), (1, 1, 3)]
   expect owner.outbox.events[2..]
     == backups.map(sent => OwnerEvent.backed_up(sent.ticket, :helper(sent.helper)))
 
-  expect owner.orders_at(43, [5]).is_empty()
-  expect placings(owner.orders_at(44, [6])) == [(1, 0, 6), (1, 1, 5)]
-  expect owner.orders_at(100, [7]).is_empty()
+  expect owner.offer_with_heartbeats([5], 43).is_empty()
+  expect placings(owner.offer_with_heartbeats([6], 44)) == [(1, 0, 6), (1, 1, 5)]
+  expect owner.offer_with_heartbeats([7], 100).is_empty()
 }
 
 test "a helper isn't given a part that it has, but may back up another" {
   var (owner, _) = with_parts_out()
-  expect placings(owner.orders_at(22, [1])) == [(1, 1, 1)]
+  expect placings(owner.offer_with_heartbeats([1], 22)) == [(1, 1, 1)]
 }
 
 test "parts that nobody has go out before backups, and the oldest merge is backed up first" {
   var (owner, _) = with_parts_out()
-  expect placings(owner.orders_at(121, [3, 4])).map(placing => placing.0) == [2, 2]
-  expect placings(owner.orders_at(143, [5, 6, 7])).map(((merge, part, _)) => (merge, part))
+  expect placings(owner.offer_with_heartbeats([3, 4], 121)).map(placing => placing.0) == [2, 2]
+  expect placings(owner.offer_with_heartbeats([5, 6, 7], 143))
+      .map(((merge, part, _)) => (merge, part))
     == [(1, 0), (1, 1), (2, 0)]
 }
 
 test "a merge whose inputs have been replaced gets no backups" {
   var (owner, _) = with_parts_out()
-  for sent in owner.orders_at(121, [3, 4]) { owner.answer(sent, 122) }
-  expect owner.orders_at(122, [5]).is_empty() and not owner.is_settled()
+  for sent in owner.offer_with_heartbeats([3, 4], 121) { owner.answer(sent, 122) }
+  expect owner.offer_with_heartbeats([5], 122).is_empty() and not owner.is_settled()
 }
 
 test "the owner backs up a part only if writers are paused and no helper is idle" {
   var (owner, _) = with_parts_out()
-  expect owner.orders_at(22, []).is_empty() and owner.own_work is none
+  expect owner.offer_with_heartbeats([], 22).is_empty() and owner.own_work is none
 
   owner.fill(4, 22)
-  expect placings(owner.orders_at(23, [3])) == [(1, 0, 3)]
+  expect placings(owner.offer_with_heartbeats([3], 23)) == [(1, 0, 3)]
   own = Ticket { merge: 1, part: 1, attempt: 2 }
   expect owner.outbox.events.last() == :backed_up(own, :owner) and owner.own_work?.ticket == own
 }
@@ -569,10 +564,10 @@ test "the owner backs up a part once its own limit is reached" {
   limit = each(5, 12)
   var owner = with_helpers(backups: :after(0), pause_files: limit)
   owner.fill(4, 0)
-  expect owner.orders_at(0, [1, 2]).size == 2
+  expect owner.offer_with_heartbeats([1, 2], 0).size == 2
   for files in 5..=limit {
     owner.fill(1, 22)
-    expect owner.orders_at(22, []).is_empty()
+    expect owner.offer_with_heartbeats([], 22).is_empty()
     expect (owner.own_work is not none) == (files == limit)
   }
 }
@@ -580,17 +575,17 @@ test "the owner backs up a part once its own limit is reached" {
 test "an owner that's merging backs up nothing else" {
   var (owner, _) = with_parts_out()
   owner.fill(4, 0)
-  for now in 22..30 { _ = owner.orders_at(now, []) }
+  for now in 22..30 { _ = owner.offer_with_heartbeats([], now) }
   expect owner.outbox.events.filter(event => event is :backed_up(_, _))
     == [:backed_up(Ticket { merge: 1, part: 0, attempt: 2 }, :owner)]
 }
 
 test "a silent helper loses the part, and its backup carries on" {
   var (owner, first) = with_parts_out()
-  backup = owner.orders_at(22, [3])[0]
+  backup = owner.offer_with_heartbeats([3], 22)[0]
   owner.answer(first[1], 30)
   owner.receive(backup.helper, :working(backup.ticket), 30)
-  expect owner.offer(4, 43) is none
+  expect owner.offer([4], 43).is_empty()
   expect owner.outbox.events.last() == :helper_lost(first[0].ticket, first[0].helper)
 
   owner.answer(backup, 44)
@@ -601,13 +596,13 @@ test "backups count toward a part's fifty attempts, and then only a paused owner
   var (owner, first) = with_parts_out()
   owner.answer(first[1], 21)
   for _ in 0..49 {
-    sent = owner.orders_at(22, [3])[0]
+    sent = owner.offer_with_heartbeats([3], 22)[0]
     owner.receive(sent.helper, :busy(sent.ticket), 22)
   }
 
-  expect owner.orders_at(22, [3]).is_empty() and owner.own_work is none
+  expect owner.offer_with_heartbeats([3], 22).is_empty() and owner.own_work is none
   owner.fill(4, 22)
-  expect owner.orders_at(23, [3]).is_empty()
+  expect owner.offer_with_heartbeats([3], 23).is_empty()
   expect owner.own_work?.ticket == Ticket { merge: 1, part: 0, attempt: 51 }
 }
 
@@ -616,14 +611,15 @@ test "no more helpers back up a part that has lost three" {
   owner.answer(first[1], 21)
   for now in [22, 43, 64, 85] {
     owner.receive(first[0].helper, :working(first[0].ticket), now)
-    expect (owner.offer(3, now) is none) == (now == 85)
+    expect owner.offer([3], now).is_empty() == (now == 85)
   }
 }
 
 test "one helper makes a merge overdue, however new its backup" {
   var (owner, _) = with_parts_out()
-  expect owner.orders_at(120, [3, 4]).size == 2 and not owner.outbox.events.has(:overdue(1))
-  _ = owner.orders_at(121, [])
+  expect owner.offer_with_heartbeats([3, 4], 120).size == 2
+    and not owner.outbox.events.has(:overdue(1))
+  _ = owner.offer_with_heartbeats([], 121)
   expect owner.outbox.events.has(:overdue(1))
 }
 
@@ -632,7 +628,7 @@ fn stop_for(sent: Sent) -> Message { :to_helper(sent.helper, OwnerId(0), :stop(s
 test "the first of three answers is kept, and each loser is stopped once and then rejected" {
   var (owner, first) = with_parts_out()
   var racers: List<Sent> = [first[0]]
-  for now in [22, 44] { racers.push(owner.orders_at(now, [now])[0]) }
+  for now in [22, 44] { racers.push(owner.offer_with_heartbeats([now], now)[0]) }
 
   winner = racers.remove(each(0..3))
   owner.answer(winner, 45)
@@ -658,7 +654,7 @@ test "the first of three answers is kept, and each loser is stopped once and the
 fn with_own_backup() -> (Owner, List<Sent>) {
   var (owner, first) = with_parts_out()
   owner.fill(4, 0)
-  for now in 22..43 { expect owner.orders_at(now, []).is_empty() }
+  for now in 22..43 { expect owner.offer_with_heartbeats([], now).is_empty() }
   (owner, first)
 }
 
@@ -687,8 +683,8 @@ test "a replaced helper's answer stops nobody" {
 
 test "no stop is sent for a merge that's abandoned" {
   var (owner, first) = with_parts_out()
-  expect owner.orders_at(22, [3]).size == 1
-  for sent in owner.orders_at(121, [4, 5]) { owner.answer(sent, 122) }
+  expect owner.offer_with_heartbeats([3], 22).size == 1
+  for sent in owner.offer_with_heartbeats([4, 5], 121) { owner.answer(sent, 122) }
   owner.receive(first[1].helper, :busy(first[1].ticket), 122)
   owner.tick(122)
   expect owner.outbox.events.last() == :abandoned(1) and owner.outbox.messages.is_empty()
@@ -696,8 +692,8 @@ test "no stop is sent for a merge that's abandoned" {
 
 test "a backup has won once its answer is kept, even if its merge is then rejected" {
   var (owner, first) = with_parts_out()
-  backups = owner.orders_at(22, [3, 4])
-  for sent in owner.orders_at(121, [5, 6]) { owner.answer(sent, 122) }
+  backups = owner.offer_with_heartbeats([3, 4], 22)
+  for sent in owner.offer_with_heartbeats([5, 6], 121) { owner.answer(sent, 122) }
   expect owner.backup_counts.won == 0
 
   for sent in [backups[0], backups[0], first[1], backups[1]] { owner.answer(sent, 123) }
