@@ -1,5 +1,5 @@
 #!/bin/sh
-# Pins whole runs of the built program, $PROGRAM, by the checksum and size of their --verbose output.
+# Pins whole runs of the built program, $PROGRAM, by the checksum and size of what --verbose prints.
 # Each is also run with --pause=8, which is the default and so must make no difference. None has
 # --backup, so no change to backups should alter any of them.
 set -eu
